@@ -1,0 +1,13 @@
+# Notes
+
+## Open questions
+- **Which way does a map point?** SPEC.md says that a covered ID becomes the range's *outside* start plus its offset, so a record's ID is looked up among the inside IDs, and `0 100000 65536` turns 0 into 100000. The kernel's own `uid_map` calls the host's IDs the outside ones. So to show a host's records as a container sees them, that file's first two columns have to be swapped. The program follows SPEC.md.
+- **Are group IDs "user fields"?** They're taken not to be, since a namespace has a separate map for groups. `gid`, `egid` and the like stay as they are.
+
+## Rules that must always hold
+1. The unset login ID is never changed.
+2. An ID that a range covers is shown as that range's outside start plus its offset, so two users are never shown as the same mapped ID.
+3. An ID that no range covers is shown as the overflow ID, and I can still read the original in the record.
+4. A map with overlapping ranges is refused before anything is written.
+5. A crash of the library changes nothing in what I read, even if a map file has changed since the run began.
+6. Every viewer gets every record, once and in order, with nothing changed but its user fields.
