@@ -11,3 +11,8 @@
 4. A map with overlapping ranges is refused before anything is written.
 5. A crash of the library changes nothing in what I read, even if a map file has changed since the run began.
 6. Every viewer gets every record, once and in order, with nothing changed but its user fields.
+
+## Other rules
+- Ranges overlap if they share an inside ID or an outside ID. Ranges that only touch are fine.
+- A map is also refused if a line isn't three numbers, or a range is empty or includes the unset ID on either side.
+- A map with no ranges is valid, and covers nothing.
