@@ -1,0 +1,35 @@
+import sim
+import tasks
+
+const system_users = Range { inside: 0, outside: 100_000, count: 1000 }
+const people = Range { inside: 1000, outside: 5000, count: 10 }
+
+test "a folder's maps are read in order" {
+  expect Library.read_maps(grants.readable("testdata/maps")) == [
+    MapFile { namespace: "db", ranges: [Range { inside: 1000, outside: 0, count: 1 }] },
+    MapFile { namespace: "web", ranges: [system_users, people] },
+  ]
+}
+
+test "a map with overlapping ranges is refused" {
+  expect Library.read_maps(grants.readable("testdata/overlapping")) fails BadMap {
+    message: "web.map: the ranges 0 100000 1000 and 999 5000 10 overlap in their inside IDs",
+  }
+}
+
+test "each namespace has its own view" {
+  namespaces = Namespaces.load(Library.read_maps(grants.readable("testdata/maps")))
+  expect namespaces.translate("web", [999, 1009, 1010, 4_294_967_295])
+    == [:mapped(100_999, system_users), :mapped(5009, people), :overflow, :unset]
+  expect namespaces.translate("db", [999]) == [:overflow]
+}
+
+test "an answer that doesn't fit its range is stopped" {
+  namespaces = Namespaces.load([])
+  sim.allow_panics(1)
+  Library.translate.answer_next(each([:mapped(5002, people)], [:mapped(101_001, system_users)], []))
+  expect tasks.isolated(() => namespaces.translate("web", [1001])) fails tasks.StopReport {
+    reason: :panic,
+    ..,
+  }
+}

@@ -1,0 +1,2 @@
+0 100000 1000
+999 5000 10
