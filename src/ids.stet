@@ -12,7 +12,114 @@ pub const overflow_id: Id = 65_534
 pub data Range { inside: Id, outside: Id, count: u32 }
   where count >= 1, Int(inside) + count <= unset_id, Int(outside) + count <= unset_id
 
-pub fn Range.covers(self, id: Id) -> Bool { @inside <= id and id - @inside < @count }
+fn Range.covers(self, id: Id) -> Bool { @inside <= id and id - @inside < @count }
+
+pub fn Range.maps(self, id: Id, shown: Id) -> Bool {
+  @covers(id) and shown == @outside + (id - @inside)
+}
 
 // How one viewer sees an ID. A mapped ID comes with the range that it's from.
 pub type View = unset | mapped(id: Id, range: Range) | overflow
+
+// Whether `view` is what SPEC.md asks for.
+pub spec fn is_right(ranges: [Range], id: Id, view: View) -> Bool {
+  match view {
+    :unset => id == 4_294_967_295
+    :mapped(shown, range) => ranges.has(range)
+      and range.inside <= id < range.inside + range.count
+      and shown == range.outside + (id - range.inside)
+    :overflow => id != 4_294_967_295
+      and every range in ranges { not (range.inside <= id < range.inside + range.count) }
+  }
+}
+
+spec fn are_apart(a: Int, a_count: Int, b: Int, b_count: Int) -> Bool {
+  a + a_count <= b or b + b_count <= a
+}
+
+// Stet's own copy of a map, which the library's answers are checked against.
+pub type IdMap { pub readonly ranges: List<Range> }
+  // The ranges are in order, and share no inside ID.
+  claim every j in 0..@ranges.size {
+    every i in 0..j { @ranges[i].inside + @ranges[i].count <= @ranges[j].inside }
+  }
+  // They share no outside ID.
+  claim every a in @ranges {
+    every b in @ranges { a == b or are_apart(a.outside, a.count, b.outside, b.count) }
+  }
+
+// Returns none unless the ranges are in order of their inside IDs, and don't overlap.
+pub fn IdMap.of(ranges: [Range]) -> IdMap? {
+  claim if result is some(map) { map.ranges == ranges }
+
+  by_outside = ranges.sorted_by(range => range.outside)
+  if not (ascends_inside(ranges) and ascends_outside(by_outside)) { return none }
+  IdMap { ranges }
+}
+
+fn ascends_inside(ranges: [Range]) -> Bool {
+  claim result == every j in 0..ranges.size {
+    every i in 0..j { ranges[i].inside + ranges[i].count <= ranges[j].inside }
+  }
+
+  for at in 1..ranges.size {
+    if ranges[at - 1].inside + ranges[at - 1].count > ranges[at].inside { return false }
+  }
+
+  true
+}
+
+fn ascends_outside(ranges: [Range]) -> Bool {
+  claim result == every j in 0..ranges.size {
+    every i in 0..j { ranges[i].outside + ranges[i].count <= ranges[j].outside }
+  }
+
+  for at in 1..ranges.size {
+    if ranges[at - 1].outside + ranges[at - 1].count > ranges[at].outside { return false }
+  }
+
+  true
+}
+
+// Checks an answer from the library.
+pub fn IdMap.confirms(self, id: Id, view: View) -> Bool {
+  claim result == is_right(@ranges, id, view)
+
+  covering = @range_covering(id)
+  match view {
+    :unset => id == unset_id
+    :mapped(shown, range) => covering == range and range.maps(id, shown)
+    :overflow => id != unset_id and covering is none
+  }
+}
+
+fn IdMap.range_covering(self, id: Id) -> Range? {
+  claim if result is some(range) { @ranges.has(range) and range.covers(id) }
+  claim every range in @ranges {
+    if range.covers(id) { result == range }
+  }
+
+  after = @ranges.partition_point(range => range.inside <= id)
+  nearest = try @ranges.get(after - 1)
+  if nearest.covers(id) { nearest } else { none }
+}
+
+// An ID has just one right view, so a library that's been restarted can't pass off another.
+pub proof fn has_one_view(map: IdMap, id: Id, first: View, second: View) {
+  require is_right(map.ranges, id, first), is_right(map.ranges, id, second)
+  claim first == second
+}
+
+// One user is never mistaken for another.
+pub proof fn users_stay_distinct(map: IdMap, a: Id, b: Id, shown: Id, of_a: Range, of_b: Range) {
+  require is_right(map.ranges, a, :mapped(shown, of_a))
+  require is_right(map.ranges, b, :mapped(shown, of_b))
+  claim a == b
+}
+
+// A real user never looks unset, and the unset ID never looks like a user.
+pub proof fn unset_stays_distinct(map: IdMap, id: Id, view: View) {
+  require is_right(map.ranges, id, view)
+  claim (id == unset_id) == (view is :unset)
+  claim if view is :mapped(shown, _) { shown != unset_id }
+}

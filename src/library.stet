@@ -17,12 +17,7 @@ pub port Library {
 
   Namespaces.translate(self, namespace: Str, ids: [Id]) readonly -> List<View>
     guarded claim result.size == ids.size
-    guarded claim every i, view in result { fits_its_range(ids[i], view) }
-}
-
-fn fits_its_range(id: Id, view: View) -> Bool {
-  match view {
-    :mapped(shown, range) => range.covers(id) and shown == range.outside + (id - range.inside)
-    :unset | :overflow => true
-  }
+    guarded claim every i, view in result {
+      if view is :mapped(shown, range) { range.maps(ids[i], shown) }
+    }
 }
