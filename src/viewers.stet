@@ -1,0 +1,43 @@
+// The viewer namespaces. Nothing can be proved about the Python that loads their maps and answers
+// lookups, so everything that it returns is checked here.
+import grants
+import ./ids { Id, IdMap, View }
+import ./library { BadMap, Library, Namespaces }
+
+pub type Viewer { pub readonly name: Text, pub readonly map: IdMap }
+pub type Viewers { pub readonly all: List<Viewer>, namespaces: Namespaces }
+
+pub data LibraryFault { message: Text }
+
+pub fn Viewers.load(folder: grants.Readable) -> Viewers {
+  maps = Library.read_maps(folder)
+  if maps.is_empty() {
+    fail BadMap { message: "there's no file named NAMESPACE.map" }
+  }
+
+  var all = List<Viewer>()
+  for file in maps {
+    map = IdMap.of(file.ranges)
+      else fail LibraryFault { message: "it accepted an invalid map for {file.namespace}" }
+    all.push(Viewer { name: file.namespace, map })
+  }
+
+  Viewers { all, namespaces: Namespaces.load(maps) }
+}
+
+// Returns how `viewer`, which has to be one of `all`, sees each ID.
+pub fn Viewers.translate(self, viewer: Viewer, user_ids: [Id]) -> List<View> {
+  claim if succeeds { result.size == user_ids.size }
+  claim if succeeds {
+    every i, id in user_ids { ids.is_right(viewer.map.ranges, id, result[i]) }
+  }
+
+  views = @namespaces.translate(viewer.name, user_ids)
+  for i, id in user_ids {
+    if not viewer.map.confirms(id, views[i]) {
+      fail LibraryFault { message: "it gave a wrong answer for ID {id} in {viewer.name}" }
+    }
+  }
+
+  views
+}
