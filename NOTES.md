@@ -16,3 +16,6 @@
 - Ranges overlap if they share an inside ID or an outside ID. Ranges that only touch are fine.
 - A map is also refused if a line isn't three numbers, or a range is empty or includes the unset ID on either side.
 - A map with no ranges is valid, and covers nothing.
+- A record is one line of Linux audit text. It needn't be UTF-8.
+- The user fields are `uid`, `auid`, `euid`, `suid`, `fsuid`, `old-auid`, `sauid`, `ouid`, `oauid`, `iuid`, `inode_uid` and `obj_uid`. So is `id`, in records of the types `USER_*`, `ADD_USER`, `DEL_USER`, `CHUSER_ID`, `ACCT_LOCK` and `ACCT_UNLOCK`.
+- Fields inside `msg='…'` are rewritten. Text inside a double-quoted value isn't, and nor are names such as auditd's `UID="root"`.

@@ -1,0 +1,63 @@
+// Finds the user fields in a Linux audit record, which is a line of NAME=VALUE words.
+
+// The name is `name_start..value_start - 1`, and the value is `value_start..end`.
+pub data Span { name_start: Size, value_start: Size, end: Size }
+  where name_start < value_start <= end
+
+// Single quotes and parentheses enclose more fields, as in msg='op=login id=7' and (sauid=81, …).
+// auditd puts 0x1d before the names that it has looked up.
+const separators = ascii_set(" \t\r\n'(),\u{1d}")
+const name_ends = ascii_set_where(c => c == '=' or separators.has(c))
+
+pub fn user_fields(record: [u8]) -> List<Span> {
+  claim every span in result { span.end <= record.size }
+  claim every i in 1..result.size { result[i - 1].end <= result[i].name_start }
+
+  var found = List<Span>(), record_type: [u8] = [], at = 0
+  while next_field(record, at) is some(span) {
+    name = record[span.name_start..span.value_start - 1]
+    value = record[span.value_start..span.end]
+    if name == "type" and record_type.is_empty() { record_type = value }
+    if is_user_field(name, record_type) { found.push(span) }
+    at = span.end
+  }
+
+  found
+}
+
+fn next_field(record: [u8], from: Size) -> Span? {
+  require from <= record.size
+  claim if result is some(span) { from <= span.name_start and span.end <= record.size }
+
+  var name_start = from
+  loop {
+    name_end = name_start + try record[name_start..].find_in(name_ends)
+    if record[name_end] == '=' {
+      value_start = name_end + 1
+      return Span { name_start, value_start, end: value_start + value_size(record[value_start..]) }
+    }
+
+    name_start = name_end + 1
+  }
+}
+
+// A quote that's never closed is an ordinary byte, so that it can't hide the fields after it.
+fn value_size(rest: [u8]) -> Size {
+  if rest.starts_with("\"") and rest[1..].find('"') is some(size) { return size + 2 }
+  rest.find_in(separators) else rest.size
+}
+
+fn is_user_field(name: [u8], record_type: [u8]) -> Bool {
+  match name {
+    "uid" | "auid" | "euid" | "suid" | "fsuid" | "old-auid" | "sauid" => true
+    "ouid" | "oauid" | "iuid" | "inode_uid" | "obj_uid" => true
+    "id" => is_about_an_account(record_type)
+    else => false
+  }
+}
+
+// In other records, such as ADD_GROUP, `id` isn't a user's.
+fn is_about_an_account(record_type: [u8]) -> Bool {
+  record_type.starts_with("USER_")
+    or record_type is "ADD_USER" | "DEL_USER" | "CHUSER_ID" | "ACCT_LOCK" | "ACCT_UNLOCK"
+}

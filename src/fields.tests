@@ -1,0 +1,36 @@
+fn found_in(record: [u8]) -> Text {
+  user_fields(record).map(span => record[span.name_start..span.end].utf8_lossy()).join(" ")
+}
+
+test "every user field is found" {
+  all = "uid=1 auid=2 euid=3 suid=4 fsuid=5 old-auid=6 sauid=7 ouid=8 oauid=9 iuid=10"
+    + " inode_uid=11 obj_uid=12"
+  expect found_in(all) == all
+}
+
+test "other fields aren't, however alike they look" {
+  expect found_in("gid=1 pid=2 uuid=3 orig_uid=4 UID=\"root\" uids=5 key=uid=6 uid =7 uid") == ""
+}
+
+test "a field may be inside a message, or last before the looked-up names" {
+  expect found_in("uid=0 msg='auid=1 op=x suid=2'") == "uid=0 auid=1 suid=2"
+  expect found_in("exe=\"/bin/dbus\" (sauid=81, uid=3)") == "sauid=81 uid=3"
+  expect found_in("uid=0\u{1d}UID=\"root\"\tauid=1\r\n") == "uid=0 auid=1"
+}
+
+test "a quoted value isn't searched" {
+  expect found_in("comm=\"it's uid=5 \" uid=6 cmd=\"\" auid=7") == "uid=6 auid=7"
+}
+
+test "an unclosed quote hides nothing" { expect found_in("comm=\"a uid=5") == "uid=5" }
+
+test "id is a user only in a record about an account" {
+  kind = each("USER_LOGIN", "ADD_USER", "DEL_USER", "CHUSER_ID", "ACCT_LOCK", "ACCT_UNLOCK")
+  expect found_in("node=a type={kind} msg='type=x id=7'") == "id=7"
+  expect found_in("type=ADD_GROUP msg='type=ADD_USER id=7'") == ""
+  expect found_in("id=7") == ""
+}
+
+test "any bytes can be searched" (record: List<u8>) {
+  expect user_fields(record + " uid=1".bytes).last()?.end == record.size + 6
+}
