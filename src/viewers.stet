@@ -26,17 +26,21 @@ pub fn Viewers.load(folder: grants.Readable) -> Viewers {
 }
 
 // Returns how `viewer`, which has to be one of `all`, sees each ID.
-pub fn Viewers.translate(self, viewer: Viewer, user_ids: [Id]) -> List<View> {
-  claim if succeeds { result.size == user_ids.size }
+pub fn Viewers.translate(self, viewer: Viewer, user_ids: [Id]) -> Map<Id, View> {
   claim if succeeds {
-    every i, id in user_ids { ids.is_right(viewer.map.ranges, id, result[i]) }
+    every id in user_ids {
+      result.get(id) is some(view) and ids.is_right(viewer.map.ranges, id, view)
+    }
   }
 
-  views = @namespaces.translate(viewer.name, user_ids)
-  for i, id in user_ids {
-    if not viewer.map.confirms(id, views[i]) {
+  answers = @namespaces.translate(viewer.name, user_ids)
+  var views = Map<Id, View>()
+  for at, id in user_ids {
+    if not viewer.map.confirms(id, answers[at]) {
       fail LibraryFault { message: "it gave a wrong answer for ID {id} in {viewer.name}" }
     }
+
+    views[id] = answers[at]
   }
 
   views

@@ -8,8 +8,8 @@ fn load_samples() -> Viewers { Viewers.load(grants.readable("testdata/maps")) }
 test "each map file is a viewer" {
   viewers = load_samples()
   expect viewers.all.map(viewer => viewer.name) == ["db", "web"]
-  expect viewers.translate(viewers.all[0], [1001]) == [:overflow]
-  expect viewers.translate(viewers.all[1], [1001]) == [:mapped(5001, people)]
+  expect viewers.translate(viewers.all[0], [1001]).values() == [:overflow]
+  expect viewers.translate(viewers.all[1], [1001]).values() == [:mapped(5001, people)]
 }
 
 test "a folder with no maps is refused" {
@@ -43,5 +43,5 @@ test "the library's answers are right on any map" (cuts: List<Id>, others: List<
 
   Library.read_maps.answer_next([MapFile { namespace: "any", ranges }])
   viewers = load_samples()
-  expect viewers.translate(viewers.all[0], user_ids).size == user_ids.size
+  expect viewers.translate(viewers.all[0], user_ids).size == Set.of(user_ids).size
 }
