@@ -1,11 +1,16 @@
 // The viewer namespaces. Nothing can be proved about the Python that loads their maps and answers
 // lookups, so everything that it returns is checked here.
 import grants
+import reopen
+import tasks
 import ./ids { Id, IdMap, View }
 import ./library { BadMap, Library, Namespaces }
 
 pub type Viewer { pub readonly name: Text, pub readonly map: IdMap }
 pub type Viewers { pub readonly all: List<Viewer>, namespaces: Namespaces }
+
+// A library that fails this often on one question isn't going to answer it.
+const max_attempts = 3
 
 pub data LibraryFault { message: Text }
 
@@ -22,7 +27,9 @@ pub fn Viewers.load(folder: grants.Readable) -> Viewers {
     all.push(Viewer { name: file.namespace, map })
   }
 
-  Viewers { all, namespaces: Namespaces.load(maps) }
+  // After a crash, this call is repeated with the same arguments. It's given the ranges and not the
+  // folder, so that a file that has changed in the meantime can't change how a record is rewritten.
+  Viewers { all, namespaces: reopen.after_crash(() => Namespaces.load(maps)) }
 }
 
 // Returns how `viewer`, which has to be one of `all`, sees each ID.
@@ -33,7 +40,7 @@ pub fn Viewers.translate(self, viewer: Viewer, user_ids: [Id]) -> Map<Id, View> 
     }
   }
 
-  answers = @namespaces.translate(viewer.name, user_ids)
+  answers = @ask_library(viewer.name, user_ids)
   var views = Map<Id, View>()
   for at, id in user_ids {
     if not viewer.map.confirms(id, answers[at]) {
@@ -44,4 +51,14 @@ pub fn Viewers.translate(self, viewer: Viewer, user_ids: [Id]) -> Map<Id, View> 
   }
 
   views
+}
+
+// A crash of the library is a panic here, and the next call restarts it. An answer that breaks a
+// guarded claim is a panic too. A lookup changes nothing, so it's safe to repeat.
+fn Viewers.ask_library(self, name: Str, user_ids: [Id]) -> List<View> {
+  for _ in 0..max_attempts {
+    return tasks.isolated(() => @namespaces.translate(name, user_ids)) catch _ { continue }
+  }
+
+  fail LibraryFault { message: "it gave no usable answer for {name} in {max_attempts} attempts" }
 }

@@ -1,3 +1,4 @@
+import sim
 import ./ids { Range }
 import ./library { MapFile }
 
@@ -27,6 +28,21 @@ test "a wrong answer is refused, even one that fits the range that it names" {
   Library.translate.answer_next([each(View.overflow, :unset, :mapped(1, made_up))])
   expect viewers.translate(viewers.all[1], [1001]) fails LibraryFault {
     message: "it gave a wrong answer for ID 1001 in web",
+  }
+}
+
+test "a lookup that's stopped is tried three times in all" {
+  viewers = load_samples()
+  bad_answers = each(1, 2, 3)
+  sim.allow_panics(bad_answers)
+  for _ in 0..bad_answers { Library.translate.answer_next([:mapped(5002, people)]) }
+
+  if bad_answers < 3 {
+    expect viewers.translate(viewers.all[1], [1001]).values() == [:mapped(5001, people)]
+  } else {
+    expect viewers.translate(viewers.all[1], [1001]) fails LibraryFault {
+      message: "it gave no usable answer for web in 3 attempts",
+    }
   }
 }
 
