@@ -67,3 +67,91 @@ test "a garbled ID is reported, and doesn't stop the stream" with scenarios {
     expect read_file("out/web.log") == "uid=65534 orig_uid=root\nuid=100000\n"
   })
 }
+
+test "a record is written as soon as it's whole, and no sooner" with scenarios {
+  with_tool(() => {
+    process = start_command(command)
+    process.type_text("uid=1\nuid=10")
+    expect becomes_true(5s, () => read_file("out/web.log") == "uid=100001\n")
+    process.type_text("0")
+    process.type_text("1\nuid=2")
+    expect becomes_true(5s, () => read_file("out/web.log") == "uid=100001\nuid=5001\n")
+    process.close_input()
+    expect process.wait_for_exit(5s) == 0
+    expect read_file("out/web.log") == "uid=100001\nuid=5001\nuid=100002"
+  })
+}
+
+test "a disk that fills up in mid-stream is reported" with scenarios {
+  with_tool(() => {
+    process = start_command(command)
+    process.type_text("uid=1\n")
+    expect becomes_true(5s, () => read_file("out/web.log") == "uid=100001\n")
+    scenarios.set_disk_fault(:full)
+    process.type_text("uid=2\n")
+    expect process.wait_for_exit(5s) == 3
+    expect process.stderr().contains("out/db.log")
+  })
+}
+
+test "of two runs into one folder at once, only one writes" with scenarios {
+  with_tool(() => {
+    runs = [1, 2].map(id => start_command(command, piped_input: "uid={id}\n".bytes))
+    codes = runs.map(process => process.wait_for_exit(1m) else panic("it didn't end"))
+    expect codes.sorted() == [0, 3]
+    winner = if codes[0] == 0 { 1 } else { 2 }
+    expect read_file("out/web.log") == "uid=10000{winner}\n"
+    expect read_file("out/db.log") == "uid=65534 orig_uid={winner}\n"
+  })
+}
+
+table Name | text: Str  | is_user: Bool {
+  uid      | "uid"      | true
+  old_auid | "old-auid" | true
+  gid      | "gid"      | false
+  uuid     | "uuid"     | false
+}
+
+table Ending | text: Str {
+  space      | " "
+  newline    | "\n"
+  crlf       | "\r\n"
+  message    | " msg='"
+  quoted     | " comm=\"a uid=1\" "
+  end_quote  | "' "
+}
+
+// Most of the numbers are near an edge of a range.
+type Number = low(u8) | near_1000(i8) | near_unset(Bool) | anywhere(u32)
+
+fn Number.value(self) -> Int {
+  match self {
+    :low(n) => n
+    :near_1000(n) => 1000 + Int(n)
+    :near_unset(is_below) => if is_below { 4_294_967_294 } else { 4_294_967_295 }
+    :anywhere(n) => n
+  }
+}
+
+// SPEC.md's rules, for testdata/maps/web.map.
+fn model_of_web(name: Str, id: Int) -> Text {
+  if id == 4_294_967_295 { return "{name}={id}" }
+  if id < 1000 { return "{name}={100_000 + id}" }
+  if id < 1010 { return "{name}={5000 + id - 1000}" }
+  "{name}=65534 orig_{name}={id}"
+}
+
+test "matches a simple model" (words: List<(Name, Number, Ending)>) with scenarios {
+  var input = "", expected = ""
+  for (name, number, ending) in words {
+    field = "{name.text}={number.value()}"
+    input += field + ending.text
+    expected += if name.is_user { model_of_web(name.text, number.value()) } else { field }
+    expected += ending.text
+  }
+
+  with_tool(() => {
+    expect run_command(command, input: input) == CommandResult {}
+    expect read_file("out/web.log") == expected
+  })
+}
