@@ -15,6 +15,7 @@ pub fn create(path: Path, names: [Text]) -> List<io.File> {
     invariant files.size == at
 
     file = folder.create_new(file_name(name), replacing: none, mode: file_mode) catch e {
+      files.clear()  // Removing a file takes a descriptor, and those may be what ran out.
       for created in names[..at] { folder.remove(file_name(created)) }
       fail e
     }

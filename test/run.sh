@@ -43,5 +43,12 @@ expect_exit 2 "$PROGRAM" --maps maps --out refused in
 expect_text err 'db.map: the ranges 1000 0 1 and 1001 0 1 overlap in their outside IDs'
 test ! -e refused
 
+# Running out of descriptors leaves no empty streams in the way of the next run.
+mkdir many
+for n in $(seq 300); do echo "0 $n 1" > "many/$n.map"; done
+(ulimit -n 128; expect_exit 3 "$PROGRAM" --maps many --out crowded in)
+expect_text err 'too many files are open'
+test -z "$(ls crowded)"
+
 expect_exit 0 "$PROGRAM" --help
 expect_text out usage
