@@ -1,0 +1,21 @@
+#!/bin/sh
+# Runs many records through a large map, and then one very long record, and compares with awk.
+set -eu
+
+# The map covers the even IDs below 200,000, in reverse order.
+mkdir maps
+awk 'BEGIN { for (n = 0; n < 100000; n++) print 2 * n, 900000 - n, 1 }' > maps/large.map
+awk 'BEGIN {
+  for (id = 0; id < 300000; id++) {
+    start = "type=SYSCALL msg=audit(1700000000.123:" id "): auid=4294967295 uid="
+    shown = (id % 2 == 0 && id < 200000) ? 900000 - id / 2 : "65534 orig_uid=" id
+    print start id " gid=0 comm=\"cat\"" > "records"
+    print start shown " gid=0 comm=\"cat\"" > "expected"
+  }
+}'
+
+cat records | "$PROGRAM" --maps maps --out many
+cmp expected many/large.log
+
+tr '\n' ' ' < records | "$PROGRAM" --maps maps --out long
+tr '\n' ' ' < expected | cmp - long/large.log
