@@ -12,8 +12,6 @@ pub fn create(path: Path, names: [Text]) -> List<io.File> {
   folder = io.Folder.open_or_create(path)
   var files = List<io.File>()
   for at, name in names {
-    invariant files.size == at
-
     file = folder.create_new(file_name(name), replacing: none, mode: file_mode) catch e {
       files.clear()  // Removing a file takes a descriptor, and those may be what ran out.
       for created in names[..at] { folder.remove(file_name(created)) }

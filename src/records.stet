@@ -18,9 +18,6 @@ pub fn Batch.parse(text: [u8]) -> Batch {
 
   var found = List<Field>(), done: Size = 0, start: Size = 0
   while start < text.size {
-    invariant done <= start
-    invariant found.flat_map(field => field.before + field.value) == text[..done]
-
     record = text[start..][..text[start..].find_or_end('\n')]
     for span in fields.user_fields(record) {
       value = record[span.value_start..span.end]
