@@ -37,6 +37,9 @@ prints
 | 2 | An option or a map was refused, or the input couldn't be read. |
 | 3 | An output already exists, or couldn't be written. |
 | 4 | The library kept crashing, or gave a wrong answer. |
+| 101 | The library crashed while the maps were first loaded. Nothing was written. |
+
+After exit code 4, each stream holds the first records of the input, whole and rightly rewritten. Some streams may have got further than others.
 
 NOTES.md lists the user fields and the smaller rules.
 

@@ -1,5 +1,8 @@
 // These tests run the real main and the real library, with the maps in testdata/.
+import sim
 import server/scenarios { CommandResult, becomes_true, read_file, run_command, start_command }
+import ./ids { Range, View }
+import ./library { Library, MapFile }
 
 const sample = "type=SYSCALL auid=4294967295 uid=1000 euid=0\ntype=PATH ouid=1010 ogid=0\n"
 
@@ -102,6 +105,66 @@ test "of two runs into one folder at once, only one writes" with scenarios {
     winner = if codes[0] == 0 { 1 } else { 2 }
     expect read_file("out/web.log") == "uid=10000{winner}\n"
     expect read_file("out/db.log") == "uid=65534 orig_uid={winner}\n"
+  })
+}
+
+// The one range of testdata/maps/db.map.
+const admin = Range { inside: 1000, outside: 0, count: 1 }
+
+// Has both viewers get a first record, and then calls `break_library` and sends a second.
+fn run_with_fault_in_mid_stream(break_library: fn()) -> CommandResult {
+  process = start_command(command)
+  process.type_text("uid=1\n")
+  expect becomes_true(5s, () => read_file("out/web.log") == "uid=100001\n")
+  break_library()
+  process.type_text("uid=1000\n")
+  process.close_input()
+  exit_code = process.wait_for_exit(5s) else panic("it didn't end")
+  CommandResult { exit_code, stderr: process.stderr() }
+}
+
+test "a wrong answer in mid-stream stops the run, and is never written" with scenarios {
+  wrong = each(View.overflow, :unset, :mapped(0, admin))
+  with_tool(() => {
+    // The viewers are asked in order of name, so db's answer is right and web's is wrong.
+    expect run_with_fault_in_mid_stream(() => {
+      Library.translate.answer_next([:mapped(0, admin)])
+      Library.translate.answer_next([wrong])
+    }) == failure(4, "the map library failed: it gave a wrong answer for ID 1000 in web")
+
+    expect read_file("out/db.log") == "uid=65534 orig_uid=1\nuid=0\n"
+    expect read_file("out/web.log") == "uid=100001\n"
+  })
+}
+
+test "a lookup that's stopped in mid-stream is written once, or else not at all" with scenarios {
+  stops = each(1, 2, 3)
+  sim.allow_panics(stops)
+  with_tool(() => {
+    ending = run_with_fault_in_mid_stream(
+      () => for _ in 0..stops { Library.translate.answer_next([:mapped(7, admin)]) }
+    )
+
+    if stops < 3 {
+      expect ending.exit_code == 0
+      expect read_file("out/db.log") == "uid=65534 orig_uid=1\nuid=0\n"
+      expect read_file("out/web.log") == "uid=100001\nuid=5000\n"
+    } else {
+      expect ending.exit_code == 4
+      expect ending.stderr.ends_with("it gave no usable answer for db in 3 attempts\n")
+      expect read_file("out/db.log") == "uid=65534 orig_uid=1\n"
+      expect read_file("out/web.log") == "uid=100001\n"
+    }
+  })
+}
+
+test "an invalid map that the library lets through is refused before anything is written"
+    with scenarios {
+  with_tool(() => {
+    Library.read_maps.answer_next([MapFile { namespace: "db", ranges: [admin, admin] }])
+    expect run_command("{command} in")
+      == failure(4, "the map library failed: it accepted an invalid map for db")
+    expect read_file("out/db.log") is none
   })
 }
 
