@@ -37,6 +37,22 @@ spec fn are_apart(a: Int, a_count: Int, b: Int, b_count: Int) -> Bool {
   a + a_count <= b or b + b_count <= a
 }
 
+// Whether no two of the ranges share an inside ID or an outside ID.
+pub spec fn has_no_overlap(ranges: [Range]) -> Bool {
+  every j in 0..ranges.size {
+    every i in 0..j {
+      are_apart(ranges[i].inside, ranges[i].count, ranges[j].inside, ranges[j].count)
+        and are_apart(ranges[i].outside, ranges[i].count, ranges[j].outside, ranges[j].count)
+    }
+  }
+}
+
+pub spec fn is_in_order(ranges: [Range]) -> Bool {
+  every j in 0..ranges.size {
+    every i in 0..j { ranges[i].inside <= ranges[j].inside }
+  }
+}
+
 // Stet's own copy of a map, which the library's answers are checked against.
 pub type IdMap { pub readonly ranges: List<Range> }
   // The ranges are in order, and share no inside ID.
@@ -50,6 +66,7 @@ pub type IdMap { pub readonly ranges: List<Range> }
 
 // Returns none unless the ranges are in order of their inside IDs, and don't overlap.
 pub fn IdMap.of(ranges: [Range]) -> IdMap? {
+  claim (result is not none) == (is_in_order(ranges) and has_no_overlap(ranges))
   claim if result is some(map) { map.ranges == ranges }
 
   by_outside = ranges.sorted_by(range => range.outside)
