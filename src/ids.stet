@@ -8,6 +8,19 @@ pub const unset_id: Id = 4_294_967_295
 // What a viewer sees in place of an ID that its map doesn't cover.
 pub const overflow_id: Id = 65_534
 
+// The number that some text spells, if it has only decimal digits and fits in 32 bits.
+pub spec fn number_in(text: [u8]) -> u32? {
+  if text.size == 0 or not every byte in text { '0' <= byte <= '9' } { return none }
+  number = value_of_digits(text, 10)
+  if number <= 4_294_967_295 { u32(number) } else { none }
+}
+
+pub fn parse_number(text: [u8]) -> u32? {
+  claim result == number_in(text)
+
+  u32.of(try text.parse_digits(10))
+}
+
 // `count` IDs from `inside` on, which are shown as the IDs from `outside` on.
 pub data Range { inside: Id, outside: Id, count: u32 }
   where count >= 1, Int(inside) + count <= unset_id, Int(outside) + count <= unset_id

@@ -1,0 +1,23 @@
+fn ranges_in(contents: [u8]) -> List<(u32, u32, u32)>? {
+  (try parse(contents)).ranges.map(range => (range.inside, range.outside, range.count))
+}
+
+test "ranges may come in any order, with padding, comments and blank lines" {
+  expect ranges_in("# users\n\n      7\t0020  3 # staff\r\n0 1 2") == [(0, 1, 2), (7, 20, 3)]
+  expect ranges_in("1 1 1#\r2\u{b}2\u{c}1\n") == [(1, 1, 1), (2, 2, 1)]
+  expect ranges_in("0 0 4294967295") == [(0, 0, 4_294_967_295)]
+  expect ranges_in("") == []
+}
+
+test "a line that isn't a range refuses the map" {
+  line = each("1 2", "1 2 3 4", "1 2 #3", "-1 2 3", "+1 2 3", "0x1 2 3", "4294967297 2 3")
+  expect parse("100 100 1\n{line}") is none
+}
+
+test "a range can't be empty, or include the unset ID" {
+  expect parse(each("1 2 0", "4294967295 0 1", "0 4294967294 2")) is none
+}
+
+test "ranges can't overlap or be repeated" {
+  expect parse(each("9 200 5\n0 100 10", "0 109 5\n50 100 10", "1 2 3\n1 2 3")) is none
+}
