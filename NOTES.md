@@ -24,5 +24,6 @@
 - One bad map refuses the whole run, as does a folder with no maps.
 - An output file is never replaced or added to. If one exists, the run is refused. New ones can only be read by their owner.
 - FILE is read up to the size that it had when the run began. To follow a growing log, pipe it in.
-- The map files are read once, as the run begins. A restarted library gets those same ranges.
+- The map files are only read as the run begins. A restarted library gets those same ranges.
+- The library and the command each read the maps, and have to agree. If they don't in three tries, the run is refused with exit code 4. So a map has to be a regular file, or a link to one in the same folder, and can't be a pipe.
 - A lookup that crashes the library is tried three times in all, and then the run stops with exit code 4. A crash while the maps are first loaded, before anything is written, ends the run with 101.

@@ -2,7 +2,6 @@
 //
 // Streams audit records from FILE or standard input, and writes each viewer's version of them.
 import cli
-import grants
 import io
 import system
 import ./library { BadMap }
@@ -58,7 +57,7 @@ fn write_batch(batch: Batch, all_viewers: Viewers, streams: [io.File]) {
 
 // Returns how many user fields were garbled.
 fn run(options: Options) -> Int {
-  all_viewers = Viewers.load(grants.readable(options.maps.path()))
+  all_viewers = Viewers.load(options.maps.path())
   input = io.reader_or_stdin(options.file?.path())
   streams = outputs.create(
     options.out.path(),

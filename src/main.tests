@@ -14,8 +14,14 @@ const for_db = "type=SYSCALL auid=4294967295 uid=0 euid=65534 orig_euid=0\n"
 
 const command = "--maps testdata/maps --out out"
 
+const samples = embed "../testdata/"
+
+// The library reads the real testdata/, and the program reads a copy on its simulated disk.
 fn with_tool(scene: fn()) {
-  scenarios.run(main, autostart: false, files: [("in", sample)], scene)
+  scenarios.run(main, autostart: false, files: [("in", sample)], () => {
+    for (name, contents) in samples { scenarios.write_file("testdata/{name}", contents) }
+    scene()
+  })
 }
 
 fn failure(exit_code: Int, message: Str) -> CommandResult {
@@ -161,8 +167,12 @@ test "a lookup that's stopped in mid-stream is written once, or else not at all"
 test "an invalid map that the library lets through is refused before anything is written"
     with scenarios {
   with_tool(() => {
-    Library.read_maps.answer_next([MapFile { namespace: "db", ranges: [admin, admin] }])
-    expect run_command("{command} in")
+    scenarios.write_file("maps/db.map", "1000 0 1\n1000 0 1\n")
+    for _ in 0..3 {
+      Library.read_maps.answer_next([MapFile { namespace: "db", ranges: [admin, admin] }])
+    }
+
+    expect run_command("--maps maps --out out in")
       == failure(4, "the map library failed: it accepted an invalid map for db")
     expect read_file("out/db.log") is none
   })

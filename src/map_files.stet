@@ -77,3 +77,13 @@ fn split_words(line: [u8]) -> List<[u8]> {
     .split_where(byte => byte is ' ' | '\t' | 11 | 12)
     .filter(word => not word.is_empty())
 }
+
+// A folder has a file named NAMESPACE.map for each viewer. Dots alone aren't a name.
+pub fn namespace_of(file_name: Str) -> Str? {
+  claim if result is some(namespace) { file_name.bytes == namespace.bytes + ".map".bytes }
+  claim (result is not none)
+    == (file_name.ends_with(".map") and any i in 0..file_name.size - 4 { file_name[i] != '.' })
+
+  namespace = try file_name.strip_suffix(".map")
+  if namespace.bytes.all(byte => byte == '.') { none } else { namespace }
+}

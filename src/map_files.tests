@@ -21,3 +21,13 @@ test "a range can't be empty, or include the unset ID" {
 test "ranges can't overlap or be repeated" {
   expect parse(each("9 200 5\n0 100 10", "0 109 5\n50 100 10", "1 2 3\n1 2 3")) is none
 }
+
+test namespace_of {
+  "web.map"   => "web"
+  "db.v2.map" => "db.v2"
+  ".a.map"    => ".a"
+  ".map"      => none
+  "..map"     => none
+  "web.MAP"   => none
+  "web.map~"  => none
+}

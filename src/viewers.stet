@@ -1,10 +1,12 @@
 // The viewer namespaces. Nothing can be proved about the Python that loads their maps and answers
 // lookups, so everything that it returns is checked here.
 import grants
+import io
 import reopen
 import tasks
 import ./ids { Id, IdMap, View }
-import ./library { BadMap, Library, Namespaces }
+import ./library { BadMap, Library, MapFile, Namespaces }
+import ./map_files
 
 pub type Viewer { pub readonly name: Text, pub readonly map: IdMap }
 pub type Viewers { pub readonly all: List<Viewer>, namespaces: Namespaces }
@@ -14,23 +16,78 @@ const max_attempts = 3
 
 pub data LibraryFault { message: Text }
 
-pub fn Viewers.load(folder: grants.Readable) -> Viewers {
-  maps = Library.read_maps(folder)
-  if maps.is_empty() {
-    fail BadMap { message: "there's no file named NAMESPACE.map" }
-  }
+pub fn Viewers.load(folder: Path) -> Viewers {
+  claim if succeeds { are_viewers_of(folder, result.all) }
 
-  var all = List<Viewer>()
-  for file in maps {
-    map = IdMap.of(file.ranges)
-      else fail LibraryFault { message: "it accepted an invalid map for {file.namespace}" }
-    all.push(Viewer { name: file.namespace, map })
+  all = read_viewers(folder)
+  if all.is_empty() {
+    fail BadMap { message: "there's no file named NAMESPACE.map" }
   }
 
   // After a crash, this call is repeated with the same arguments. It's given the ranges and not the
   // folder, so that a file that has changed in the meantime can't change how a record is rewritten.
+  maps = all.map(viewer => viewer.map_file())
   Viewers { all, namespaces: reopen.after_crash(() => Namespaces.load(maps)) }
 }
+
+// There's a viewer for each map file in the folder, and it has just the ranges in that file.
+pub spec fn are_viewers_of(folder: Path, all: [Viewer]) -> Bool {
+  are_namespaces_in(folder, all.map(viewer => viewer.name)) and every viewer in all {
+    any io.read(path, _) returned contents {
+      path == map_path(folder, viewer.name) and map_files.describes(contents, viewer.map.ranges)
+    }
+  }
+}
+
+spec fn are_namespaces_in(folder: Path, names: [Text]) -> Bool {
+  any io.list_names(listed) returned file_names {
+    listed == folder and names == file_names.filter_map(name => map_files.namespace_of(name))
+  }
+}
+
+// The two readings also differ if a file is replaced between them, so that gets another try.
+fn read_viewers(folder: Path) -> List<Viewer> {
+  for _ in 1..max_attempts {
+    return read_and_compare(folder) catch LibraryFault(_) { continue }
+  }
+
+  read_and_compare(folder)
+}
+
+// The library loads the files, and then they're read again here to see that it got them right.
+fn read_and_compare(folder: Path) -> List<Viewer> {
+  claim if succeeds { are_viewers_of(folder, result) }
+
+  loaded = Library.read_maps(grants.readable(folder))
+  names = list_namespaces(folder)
+  if loaded.map(file => file.namespace) != names {
+    fail LibraryFault { message: "it didn't load the map files that the folder has" }
+  }
+
+  var all = List<Viewer>()
+  for at, name in names {
+    map = map_files.parse(io.read(map_path(folder, name)))
+      else fail LibraryFault { message: "it accepted an invalid map for {name}" }
+    if loaded[at].ranges != map.ranges {
+      fail LibraryFault { message: "it misread the map for {name}" }
+    }
+
+    all.push(Viewer { name, map })
+  }
+
+  prove all.map(viewer => viewer.name) == names
+  all
+}
+
+fn list_namespaces(folder: Path) -> List<Text> {
+  claim if succeeds { are_namespaces_in(folder, result) }
+
+  io.list_names(folder).filter_map(name => map_files.namespace_of(name))
+}
+
+fn map_path(folder: Path, name: Str) -> Path { "{folder}/{name}.map" }
+
+fn Viewer.map_file(self) -> MapFile { MapFile { namespace: @name, ranges: @map.ranges } }
 
 // Returns how `viewer`, which has to be one of `all`, sees each ID.
 pub fn Viewers.translate(self, viewer: Viewer, user_ids: [Id]) -> Map<Id, View> {

@@ -1,10 +1,31 @@
 import sim
+import system { FakeDisk }
 import ./ids { Range }
-import ./library { MapFile }
 
 const people = Range { inside: 1000, outside: 5000, count: 10 }
 
-fn load_samples() -> Viewers { Viewers.load(grants.readable("testdata/maps")) }
+const samples = embed "../testdata/"
+
+// The library reads the real testdata/, and Stet reads this copy of it.
+fn disk_with_samples() -> FakeDisk {
+  var disk = FakeDisk.new()
+  for (name, contents) in samples { disk.files["testdata/{name}"] = copy contents }
+  disk
+}
+
+with Fs, Disk, FileInfo, FileControl = disk_with_samples()
+
+fn load_samples() -> Viewers { Viewers.load("testdata/maps") }
+
+const db_map = MapFile { namespace: "db", ranges: [Range { inside: 1000, outside: 0, count: 1 }] }
+const system_users = Range { inside: 0, outside: 100_000, count: 1000 }
+
+// Has the library say this for web.map, however often it's asked.
+fn always_read_web_as(ranges: [Range]) {
+  for _ in 0..max_attempts {
+    Library.read_maps.answer_next([db_map, MapFile { namespace: "web", ranges }])
+  }
+}
 
 test "each map file is a viewer" {
   viewers = load_samples()
@@ -13,13 +34,39 @@ test "each map file is a viewer" {
   expect viewers.translate(viewers.all[1], [1001]).values() == [:mapped(5001, people)]
 }
 
-test "a folder with no maps is refused" {
-  expect Viewers.load(grants.readable("testdata")) fails BadMap { .. }
-}
+test "a folder with no maps is refused" { expect Viewers.load("testdata") fails BadMap { .. } }
 
 test "overlapping ranges are refused even if the library lets them through" {
-  Library.read_maps.answer_next([MapFile { namespace: "web", ranges: [people, people] }])
+  Fs.files["testdata/maps/web.map"] = copy "1000 5000 10\n1000 5000 10\n".bytes
+  always_read_web_as([people, people])
   expect load_samples() fails LibraryFault { message: "it accepted an invalid map for web" }
+}
+
+test "a library that drops, adds, repeats or changes a range is caught" {
+  swapped = Range { inside: 5000, outside: 1000, count: 10 }
+  choices: List<List<Range>> = [
+    [],
+    [system_users],
+    [system_users, people, swapped],
+    [system_users, people, people],
+    [system_users, swapped],
+    [system_users, Range { ..people, count: 9 }],
+  ]
+  always_read_web_as(choices[each(0..choices.size)])
+  expect load_samples() fails LibraryFault { message: "it misread the map for web" }
+}
+
+test "a library that drops or adds a viewer is caught" {
+  count = each(0, 1, 3)
+  for _ in 0..max_attempts { Library.read_maps.answer_next(List.filled(count, db_map)) }
+  expect load_samples() fails LibraryFault {
+    message: "it didn't load the map files that the folder has",
+  }
+}
+
+test "a map that's replaced between the two readings is read again" {
+  Library.read_maps.answer_next([db_map, MapFile { namespace: "web", ranges: [people] }])
+  expect load_samples().all[1].map.ranges == [system_users, people]
 }
 
 test "a wrong answer is refused, even one that fits the range that it names" {
@@ -57,7 +104,9 @@ test "the library's answers are right on any map" (cuts: List<Id>, others: List<
     user_ids.extend([start -% 1, start, end - 1, end])
   }
 
+  lines = ranges.map(range => "{range.inside} {range.outside} {range.count}")
+  Fs.files["generated/any.map"] = lines.join("\n").into_bytes()
   Library.read_maps.answer_next([MapFile { namespace: "any", ranges }])
-  viewers = load_samples()
+  viewers = Viewers.load("generated")
   expect viewers.translate(viewers.all[0], user_ids).size == Set.of(user_ids).size
 }

@@ -65,6 +65,14 @@ END
 expect_error 'exited with code 9'
 diff -r expected out
 
+# It reads a map's first two columns the wrong way round.
+run_with_bug 4 <<'END'
+sound = parse_map
+parse_map = lambda contents: IdMap(Range(b, a, count) for a, b, count in sound(contents).ranges)
+END
+expect_error 'it misread the map for db'
+test ! -e out
+
 # It crashes during the first load: as it reads the files, and then as it takes in their ranges.
 run_with_bug 101 <<'END'
 load_folder = lambda folder: os._exit(9)

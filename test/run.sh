@@ -43,6 +43,19 @@ expect_exit 2 "$PROGRAM" --maps maps --out refused in
 expect_text err 'db.map: the ranges 1000 0 1 and 1001 0 1 overlap in their outside IDs'
 test ! -e refused
 
+# A map may be a link within its folder, as in a Kubernetes volume, but it can't be a pipe.
+mkdir -p linked/..data
+cp maps/web.map linked/..data
+ln -s ..data/web.map linked/web.map
+expect_exit 0 "$PROGRAM" --maps linked --out by_link in
+diff views/web.log by_link/web.log
+
+mkfifo linked/piped.map
+timeout 60 cp maps/web.map linked/piped.map &
+expect_exit 2 "$PROGRAM" --maps linked --out refused in
+expect_text err "it's a pipe"
+test ! -e refused
+
 # Running out of descriptors leaves no empty streams in the way of the next run.
 mkdir many
 for n in $(seq 300); do echo "0 $n 1" > "many/$n.map"; done
