@@ -1,8 +1,13 @@
 // Finds the user fields in a Linux audit record, which is a line of NAME=VALUE words.
+import ./syntax { Place }
 
 // The name is `name_start..value_start - 1`, and the value is `value_start..end`.
 pub data Span { name_start: Size, value_start: Size, end: Size }
   where name_start < value_start <= end
+
+pub spec fn Span.place(self) -> Place {
+  Place { name_start: @name_start, value_start: @value_start, end: @end }
+}
 
 // Single quotes and parentheses enclose more fields, as in msg='op=login id=7' and (sauid=81, …).
 // auditd puts 0x1d before the names that it has looked up.
@@ -12,9 +17,15 @@ const name_ends = ascii_set_where(c => c == '=' or separators.has(c))
 pub fn user_fields(record: [u8]) -> List<Span> {
   claim every span in result { span.end <= record.size }
   claim every i in 1..result.size { result[i - 1].end <= result[i].name_start }
+  claim result.map(span => span.place()) == syntax.user_fields(record)
 
   var found = List<Span>(), record_type: [u8] = [], at = 0
   while next_field(record, at) is some(span) {
+    invariant found.map(each => each.place()) + syntax.user_fields_from(record, at, record_type)
+      == syntax.user_fields(record)
+    invariant every each in found { each.end <= at }
+    invariant every i in 1..found.size { found[i - 1].end <= found[i].name_start }
+
     name = record[span.name_start..span.value_start - 1]
     value = record[span.value_start..span.end]
     if name == "type" and record_type.is_empty() { record_type = value }
@@ -28,9 +39,15 @@ pub fn user_fields(record: [u8]) -> List<Span> {
 fn next_field(record: [u8], from: Size) -> Span? {
   require from <= record.size
   claim if result is some(span) { from <= span.name_start and span.end <= record.size }
+  claim match result {
+    some(span) => syntax.field_from(record, from) == span.place()
+    none => syntax.field_from(record, from) is none
+  }
 
   var name_start = from
   loop {
+    invariant syntax.field_from(record, name_start) == syntax.field_from(record, from)
+
     name_end = name_start + try record[name_start..].find_in(name_ends)
     if record[name_end] == '=' {
       value_start = name_end + 1
@@ -43,11 +60,15 @@ fn next_field(record: [u8], from: Size) -> Span? {
 
 // A quote that's never closed is an ordinary byte, so that it can't hide the fields after it.
 fn value_size(rest: [u8]) -> Size {
+  claim result == syntax.value_size(rest)
+
   if rest.starts_with("\"") and rest[1..].find('"') is some(size) { return size + 2 }
   rest.find_in(separators) else rest.size
 }
 
 fn is_user_field(name: [u8], record_type: [u8]) -> Bool {
+  claim result == syntax.is_user_field(name, record_type)
+
   match name {
     "uid" | "auid" | "euid" | "suid" | "fsuid" | "old-auid" | "sauid" => true
     "ouid" | "oauid" | "iuid" | "inode_uid" | "obj_uid" => true

@@ -1,0 +1,84 @@
+// The inductions behind the two lemmas in syntax.stet.
+part of syntax
+
+proof fn reaches_word(record: [u8], from: Int, record_type: [u8], start: Int, equals: Int) {
+  decreases record.size - from
+  require is_user_word(record, start, equals), not is_quoted(record, start), 0 <= from <= start
+  claim has_field(user_fields_from(record, from, record_type), start, equals)
+
+  stops_at_word(record, from, start, equals)
+  if field_from(record, from) is some(place) and place.end <= start {
+    name = record[place.name_start..place.value_start - 1]
+    value = record[place.value_start..place.end]
+    type_now = if name == "type" and record_type.size == 0 { value } else { record_type }
+    reaches_word(record, place.end, type_now, start, equals)
+  }
+}
+
+// The next field is that word, or else ends before it.
+proof fn stops_at_word(record: [u8], from: Int, start: Int, equals: Int) {
+  decreases record.size - from
+  require is_user_word(record, start, equals), not is_quoted(record, start), 0 <= from <= start
+  claim field_from(record, from) is some(place)
+    and (place.end <= start or (place.name_start == start and place.value_start == equals + 1))
+
+  names_are_plain(record[start..equals])
+  prove every at in start..equals { record[at] != '=' and not is_separator(record[at]) } by {
+    prove record[start..equals][at - start] == record[at]
+  }
+
+  prove record[from..][equals - from] == '='
+  prove if from < start { is_separator(record[from..][start - 1 - from]) }
+  if record[from..].find_where(byte => byte == '=' or is_separator(byte)) is some(size) {
+    name_end = from + size
+    if from == start {
+      prove name_end == equals
+    } else if record[name_end] != '=' {
+      stops_at_word(record, name_end + 1, start, equals)
+    } else {
+      prove is_separator(record[name_end + 1..][start - 2 - name_end])
+      prove name_end + 1 + value_size(record[name_end + 1..]) <= start
+    }
+  }
+}
+
+proof fn names_are_plain(name: [u8]) {
+  require is_user_field(name, [])
+  claim every byte in name { byte != '=' and not is_separator(byte) }
+}
+
+spec fn is_between_words(record: [u8], at: Int) -> Bool {
+  can_start_word(record, at)
+    or at == record.size
+    or (0 <= at < record.size and is_separator(record[at]))
+}
+
+proof fn finds_only_users_from(record: [u8], from: Int, record_type: [u8]) {
+  decreases record.size - from
+  require is_between_words(record, from)
+  claim every place in user_fields_from(record, from, record_type) {
+    is_whole_user_word(record, place)
+  }
+
+  finds_whole_word(record, from)
+  if field_from(record, from) is some(place) {
+    name = record[place.name_start..place.value_start - 1]
+    value = record[place.value_start..place.end]
+    type_now = if name == "type" and record_type.size == 0 { value } else { record_type }
+    finds_only_users_from(record, place.end, type_now)
+  }
+}
+
+proof fn finds_whole_word(record: [u8], from: Int) {
+  decreases record.size - from
+  require is_between_words(record, from)
+  claim if field_from(record, from) is some(place) {
+    can_start_word(record, place.name_start)
+      and record[place.value_start - 1] == '='
+      and is_between_words(record, place.end)
+  }
+
+  if record[from..].find_where(byte => byte == '=' or is_separator(byte)) is some(size) {
+    if record[from + size] != '=' { finds_whole_word(record, from + size + 1) }
+  }
+}
