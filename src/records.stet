@@ -12,6 +12,18 @@ data Field { before: [u8], name: [u8], value: [u8], content: Content }
 pub type Batch { pub readonly text: [u8], fields: List<Field>, rest: [u8] }
   // Nothing is lost or moved in cutting them up.
   claim @fields.flat_map(field => field.before + field.value) + @rest == @text
+  claim every field in @fields { is_content_of(field.value, field.content) }
+
+// A field's ID is the number that its digits spell.
+spec fn is_content_of(value: [u8], content: Content) -> Bool {
+  match content {
+    :id(id) => ids.number_in(value) == id and not names_nobody(value)
+    :nobody => names_nobody(value)
+    :garbled => ids.number_in(value) is none and not names_nobody(value)
+  }
+}
+
+spec fn names_nobody(value: [u8]) -> Bool { value is "-1" | "unset" | "?" | "" }
 
 pub fn Batch.parse(text: [u8]) -> Batch {
   claim result.text == text
@@ -38,26 +50,46 @@ pub fn Batch.parse(text: [u8]) -> Batch {
 }
 
 fn content_of(value: [u8]) -> Content {
+  claim is_content_of(value, result)
+
   // Some programs log the unset ID as -1 or "unset", and an unknown user as ? or nothing.
   if value is "-1" | "unset" | "?" | "" { return :nobody }
-  number = value.parse_digits(10) else return :garbled
-  :id(Id.of(number) else return :garbled)
+  :id(ids.parse_number(value) else return :garbled)
+}
+
+pub spec fn Batch.mentions(self, id: Id) -> Bool {
+  any field in @fields { field.content == :id(id) }
 }
 
 // Lists each ID once.
 pub fn Batch.user_ids(self) -> List<Id> {
+  claim every id: Id { result.has(id) == @mentions(id) }
+
   var distinct = Set<Id>()
-  for field in @fields {
+  for at, field in @fields {
+    invariant every id: Id {
+      distinct.has(id) == any each in @fields[..at] { each.content == :id(id) }
+    }
+
     if field.content is :id(id) { distinct.add(id) }
   }
 
   distinct.keys()
 }
 
-pub fn Batch.garbled_count(self) -> Size { @fields.count(field => field.content is :garbled) }
+pub fn Batch.garbled_count(self) -> Size {
+  claim result
+    == @fields.count(field => not names_nobody(field.value) and ids.number_in(field.value) is none)
 
-// `views` has to have each of `user_ids`.
+  @fields.count(field => field.content is :garbled)
+}
+
 pub fn Batch.rewrite(self, views: Map<Id, View>) -> List<u8> {
+  proved require every id: Id {
+    if @mentions(id) { views.has(id) }
+  }
+
+  claim never panics
   claim result == @fields.flat_map(field => field.before + shown_value(field, views)) + @rest
 
   var output = List<u8>()
