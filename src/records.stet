@@ -1,6 +1,8 @@
 // Rewrites audit records. They're parsed once, and then written out for each viewer.
+import ./expected
 import ./fields
-import ./ids { Id, View }
+import ./ids { Id, IdMap, Range, View }
+import ./syntax
 
 // What a user field holds. A garbled value, such as a name, is one that no map could cover.
 type Content = id(Id) | nobody | garbled
@@ -13,25 +15,57 @@ pub type Batch { pub readonly text: [u8], fields: List<Field>, rest: [u8] }
   // Nothing is lost or moved in cutting them up.
   claim @fields.flat_map(field => field.before + field.value) + @rest == @text
   claim every field in @fields { is_content_of(field.value, field.content) }
+  // They're cut at just the right places, for any viewer.
+  claim every ranges: List<Range> {
+    joined(@fields, ranges) + @rest == expected.stream(@text, ranges)
+  }
+
+spec fn joined(parts: [Field], ranges: [Range]) -> [u8] {
+  parts.flat_map(field => field.before + expected.value(field.name, field.value, ranges))
+}
 
 // A field's ID is the number that its digits spell.
 spec fn is_content_of(value: [u8], content: Content) -> Bool {
   match content {
-    :id(id) => ids.number_in(value) == id and not names_nobody(value)
-    :nobody => names_nobody(value)
-    :garbled => ids.number_in(value) is none and not names_nobody(value)
+    :id(id) => ids.number_in(value) == id and not expected.names_nobody(value)
+    :nobody => expected.names_nobody(value)
+    :garbled => ids.number_in(value) is none and not expected.names_nobody(value)
   }
 }
-
-spec fn names_nobody(value: [u8]) -> Bool { value is "-1" | "unset" | "?" | "" }
 
 pub fn Batch.parse(text: [u8]) -> Batch {
   claim result.text == text
 
   var found = List<Field>(), done: Size = 0, start: Size = 0
   while start < text.size {
+    spec reached = min(start, text.size)
+
+    invariant done <= reached
+    invariant found.flat_map(field => field.before + field.value) == text[..done]
+    invariant every field in found { is_content_of(field.value, field.content) }
+    invariant every ranges: List<Range> {
+      joined(found, ranges) + text[done..reached] + expected.stream(text[reached..], ranges)
+        == expected.stream(text, ranges)
+    }
+
     record = text[start..][..text[start..].find_or_end('\n')]
-    for span in fields.user_fields(record) {
+    spans = fields.user_fields(record)
+    spec places = syntax.user_fields(record)
+    spec earlier = found
+    spec earlier_done = done
+    for at, span in spans {
+      spec from = if at == 0 { 0 } else { spans[at - 1].end }
+
+      invariant done == if at == 0 { earlier_done } else { start + from }
+      invariant found.flat_map(field => field.before + field.value) == text[..done]
+      invariant every field in found { is_content_of(field.value, field.content) }
+      invariant every ranges: List<Range> {
+        joined(found, ranges)
+            + text[done..start + from]
+            + expected.record_from(record, from, places[at..], ranges)
+          == joined(earlier, ranges) + text[earlier_done..start] + expected.record(record, ranges)
+      }
+
       value = record[span.value_start..span.end]
       found.push(Field {
         before: text[done..start + span.value_start],
@@ -78,8 +112,9 @@ pub fn Batch.user_ids(self) -> List<Id> {
 }
 
 pub fn Batch.garbled_count(self) -> Size {
-  claim result
-    == @fields.count(field => not names_nobody(field.value) and ids.number_in(field.value) is none)
+  claim result == @fields.count(
+    field => not expected.names_nobody(field.value) and ids.number_in(field.value) is none
+  )
 
   @fields.count(field => field.content is :garbled)
 }
@@ -91,6 +126,11 @@ pub fn Batch.rewrite(self, views: Map<Id, View>) -> List<u8> {
 
   claim never panics
   claim result == @fields.flat_map(field => field.before + shown_value(field, views)) + @rest
+  claim every map: IdMap {
+    if @is_answered(map, views) { result == expected.stream(@text, map.ranges) }
+  } by {
+    shows_expected(self, map, views)
+  }
 
   var output = List<u8>()
   for field in @fields {
@@ -109,6 +149,15 @@ pub fn Batch.rewrite(self, views: Map<Id, View>) -> List<u8> {
 
   output.extend(@rest)
   output
+}
+
+// Given right answers, a batch is rewritten just as the spec asks.
+pub spec fn Batch.is_answered(self, map: IdMap, views: Map<Id, View>) -> Bool {
+  every id: Id {
+    if @mentions(id) {
+      views.get(id) is some(view) and ids.is_right(map.ranges, id, view)
+    }
+  }
 }
 
 const overflow_prefix = "{ids.overflow_id} orig_"
@@ -133,4 +182,25 @@ spec fn shown_value(field: Field, views: Map<Id, View>) -> [u8] {
       some(:overflow) | none => with_original
     }
   }
+}
+
+proof fn shows_expected(batch: Batch, map: IdMap, views: Map<Id, View>) {
+  require batch.is_answered(map, views)
+  claim batch.fields.flat_map(field => field.before + shown_value(field, views))
+    == joined(batch.fields, map.ranges)
+
+  prove every field in batch.fields {
+    shown_value(field, views) == expected.value(field.name, field.value, map.ranges)
+  } by {
+    shows_expected_value(field, map, views)
+  }
+}
+
+proof fn shows_expected_value(field: Field, map: IdMap, views: Map<Id, View>) {
+  require is_content_of(field.value, field.content)
+  require if field.content is :id(id) {
+    views.get(id) is some(view) and ids.is_right(map.ranges, id, view)
+  }
+
+  claim shown_value(field, views) == expected.value(field.name, field.value, map.ranges)
 }
