@@ -6,7 +6,7 @@ import io
 import system
 import ./library { BadMap }
 import ./outputs
-import ./records { Batch }
+import ./rewriting { WriteError }
 import ./viewers { LibraryFault, Viewers }
 
 // Rewrites the user IDs in audit records for each viewer namespace.
@@ -29,50 +29,18 @@ fn report(problem: Problem, message: Str) -> u8 {
   io.report(problem.exit_code, "audit-rewrite: {system.unquoted_line(message)}")
 }
 
-data WriteError { cause: io.Error }
-
-// Passes on whole lines as soon as they arrive, and at the end a last one that has no newline.
-fn each_batch<E>(take input: io.Reader, handle: fn([u8]) fails E) {
-  var searched = 0
-  while input.fill(searched + 1) > searched {
-    if input.buffered()[searched..].find_last('\n') is some(last) {
-      size = searched + last + 1
-      handle(input.buffered()[..size])
-      input.skip(size)
-    }
-
-    searched = input.buffered().size
-  }
-
-  if searched > 0 { handle(input.buffered()) }
-}
-
-fn write_batch(batch: Batch, all_viewers: Viewers, streams: [io.File]) {
-  user_ids = batch.user_ids()
-  for at, viewer in all_viewers.all {
-    views = all_viewers.translate(viewer, user_ids)
-    streams[at].add(batch.rewrite(views)) catch cause { fail WriteError { cause } }
-  }
-}
-
 // Returns how many user fields were garbled.
 fn run(options: Options) -> Int {
   all_viewers = Viewers.load(options.maps.path())
   input = io.reader_or_stdin(options.file?.path())
-  streams = outputs.create(
+  var streams = outputs.create(
     options.out.path(),
     all_viewers.all.map(viewer => viewer.name),
   ) catch cause {
     fail WriteError { cause }
   }
 
-  var garbled_count = 0
-  each_batch(input, text => {
-    batch = Batch.parse(text)
-    write_batch(batch, all_viewers, streams)
-    garbled_count += batch.garbled_count()
-  })
-
+  garbled_count = rewriting.rewrite_all(input, all_viewers, edit streams)
   for stream in streams {
     stream.sync() catch cause { fail WriteError { cause } }
   }

@@ -4,25 +4,51 @@ import io
 // Only their owner can read them, as with auditd's own logs.
 const file_mode = 0o600
 
+// `written` is all that has been added to the file, not counting a write that failed.
+pub type Stream { pub readonly file: io.File, pub readonly written: ProofOnly<List<u8>> }
+
 // Creates NAME.log for each name, or else none of them. No file is ever replaced, since it may be
 // the input, or the only copy of an earlier run's records.
-pub fn create(path: Path, names: [Text]) -> List<io.File> {
+pub fn create(path: Path, names: [Text]) -> List<Stream> {
   claim if succeeds { result.size == names.size }
+  claim if succeeds { are_new_streams(path, names, result) }
 
   folder = io.Folder.open_or_create(path)
-  var files = List<io.File>()
+  var streams = List<Stream>()
   for at, name in names {
     file = folder.create_new(file_name(name), replacing: none, mode: file_mode) catch e {
-      files.clear()  // Removing a file takes a descriptor, and those may be what ran out.
+      streams.clear()  // Removing a file takes a descriptor, and those may be what ran out.
       for created in names[..at] { folder.remove(file_name(created)) }
       fail e
     }
 
-    files.push(file)
+    streams.push(Stream { file, written: proof_only([]) })
   }
 
   folder.sync()
-  files
+  streams
+}
+
+// Each stream is empty, and its file is the NAME.log in `path` for the name in the same position.
+pub spec fn are_new_streams(path: Path, names: [Text], streams: [Stream]) -> Bool {
+  streams.size == names.size and any io.Folder.open_or_create(opened) returned folder {
+    opened == path and every at, stream in streams {
+      stream.written.size == 0 and stream.file.name == folder.name_of(file_name(names[at]))
+    }
+  }
 }
 
 fn file_name(viewer_name: Str) -> Text { "{viewer_name}.log" }
+
+pub fn Stream.add(edit self, text: [u8]) {
+  claim before io.File.add(file, added) { file.name == (old self).file.name and added == text }
+  claim io.File.add.calls.size <= 1
+  claim if succeeds { io.File.add returned _ and @written == old @written + text }
+  claim if fails { @written == old @written }
+  claim @file.name == (old self).file.name
+
+  @file.add(text)
+  @written = proof_only(@written + text)
+}
+
+pub fn Stream.sync(self) { @file.sync() }
