@@ -4,7 +4,7 @@
 import cli
 import io
 import system
-import ./library { BadMap }
+import ./library { BadMap, Library }
 import ./outputs
 import ./rewriting { WriteError }
 import ./viewers { LibraryFault, Viewers }
@@ -17,6 +17,17 @@ data Options {
 }
 
 Options is cli.Cli { maps as "--maps DIR", out as "--out DIR", file as "FILE" }
+
+// Nothing is written until every map has been accepted.
+claim before outputs.create(_, _) { Viewers.load returned _ }
+
+// The maps are only read as the run begins, so a later change to one can't affect a record.
+claim before Library.read_maps(_) { not outputs.create called }
+
+// Files are only created by `outputs.create`, and only written by `rewrite_all`, whose claims say
+// what they get.
+claim never uses files except [files.read, outputs.create, outputs.Stream.add, outputs.Stream.sync]
+claim never uses outputs.Stream.add except [rewriting.rewrite_all]
 
 table Problem | exit_code: u8 {
   garbled_ids | 1
@@ -31,6 +42,25 @@ fn report(problem: Problem, message: Str) -> u8 {
 
 // Returns how many user fields were garbled.
 fn run(options: Options) -> Int {
+  // The input that was named is rewritten for the viewers in --maps, each to its own file in --out.
+  claim before rewriting.rewrite_all(input, _, _) {
+    if options.file is some(file) { input.name == file.path().display() }
+  }
+
+  claim before rewriting.rewrite_all(_, given, _) {
+    any Viewers.load(folder) returned loaded {
+      folder == options.maps.path() and loaded.all == given.all
+    }
+  }
+
+  claim before rewriting.rewrite_all(_, given, streams) {
+    outputs.are_new_streams(options.out.path(), given.all.map(viewer => viewer.name), streams)
+  }
+
+  claim if succeeds {
+    rewriting.rewrite_all returned _ and outputs.Stream.sync never failed
+  }
+
   all_viewers = Viewers.load(options.maps.path())
   input = io.reader_or_stdin(options.file?.path())
   var streams = outputs.create(
@@ -49,6 +79,9 @@ fn run(options: Options) -> Int {
 }
 
 fn main() -> u8 {
+  // Apart from --help and the like, it only exits with 0 or 1 after a whole run.
+  claim if run called and result <= 1 { run returned _ }
+
   options = cli.read<Options>("audit-rewrite") catch e { return cli.report(e) }
   garbled_count = run(options) catch e {
     return match e {
