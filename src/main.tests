@@ -228,3 +228,159 @@ test "matches a simple model" (words: List<(Name, Number, Ending)>) with scenari
     expect read_file("out/web.log") == expected
   })
 }
+
+// The rest is a wider model. Its maps are generated too, and its IDs are few, so that they meet.
+type SmallId = u32 where it < 12
+type Count = u32 where 1 <= it <= 4
+type Proposals = List<(SmallId, SmallId, Count)> where it.size <= 6
+type Maps = List<Proposals> where 1 <= it.size <= 3
+
+// Keeps each range that doesn't clash with an earlier one, and lists what every ID is shown as.
+fn model_of_map(proposals: Proposals) -> (List<Range>, Map<Int, Int>) {
+  var ranges = List<Range>(), shown = Map<Int, Int>()
+  for (inside, outside, count) in proposals {
+    pairs = List.filled_by(count, offset => (inside + offset, outside + offset))
+    if pairs.any(((from, to)) => shown.has(from) or shown.values().has(to)) { continue }
+    for (from, to) in pairs { shown[from] = to }
+    ranges.push(Range { inside, outside, count })
+  }
+
+  (ranges, shown)
+}
+
+table Kind | text: Str                     | id_is_user: Bool {
+  untyped  | ""                            | false
+  syscall  | "type=SYSCALL "               | false
+  group    | "type=ADD_GROUP type=USER_X " | false
+  login    | "node=a type=USER_LOGIN "     | true
+  account  | "type=DEL_USER "              | true
+}
+
+table FieldName | text: Str  | is_user: Bool {
+  auid          | "auid"     | true
+  obj_uid       | "obj_uid"  | true
+  id            | "id"       | false
+  orig_uid      | "orig_uid" | false
+  looked_up     | "UID"      | false
+}
+
+table Odd | text: Str    | is_garbled: Bool {
+  unset   | "4294967295" | false
+  minus_1 | "-1"         | false
+  word    | "unset"      | false
+  unknown | "?"          | false
+  empty   | ""           | false
+  root    | "root"       | true
+  wraps   | "4294967297" | true
+  signed  | "+1"         | true
+  nested  | "uid=1"      | true
+}
+
+table Gap | text: Str {
+  space   | " "
+  tab     | "\t"
+  comma   | ", "
+  bracket | ")("
+  message | " msg='"
+  names   | "\u{1d}"
+}
+
+type Value = plain(SmallId) | padded(SmallId) | odd(Odd)
+data Word { name: FieldName, value: Value, gap: Gap }
+type Words = List<Word> where it.size <= 4
+
+// A record has some fields, some that are inside quotes, and some after a quote that's left open.
+data Record { kind: Kind, first: Words, quoted: Words, after_open_quote: Words?, has_cr: Bool }
+type Records = List<Record> where it.size <= 6
+
+fn Value.text(self) -> Text {
+  match self {
+    :plain(id) => "{id}"
+    :padded(id) => "000000000000000000000{id}"
+    :odd(odd) => odd.text
+  }
+}
+
+fn Record.is_user(self, word: Word) -> Bool {
+  word.name.is_user or (word.name is :id and @kind.id_is_user)
+}
+
+fn Record.garbled_count(self) -> Int {
+  (@first + (@after_open_quote else [])).count(word => {
+    @is_user(word) and word.value is :odd(odd) and odd.is_garbled
+  })
+}
+
+// The record as a viewer with the map `shown` should see it, or as it's input if that's none.
+fn Record.text(self, shown: Map<Int, Int>?) -> Text {
+  var line = "{@kind.text}{@words(@first, shown)} comm=\"{@words(@quoted, none)}\" "
+  if @after_open_quote is some(last) { line += "cmd=\"open {@words(last, shown)}" }
+  line + if @has_cr { "\r" } else { "" }
+}
+
+fn Record.words(self, words: Words, shown: Map<Int, Int>?) -> Text {
+  var text = ""
+  for word in words {
+    value = if shown is some(map) and @is_user(word) {
+      word.seen_by(map)
+    } else {
+      word.value.text()
+    }
+
+    text += "{word.name.text}={value}{word.gap.text}"
+  }
+
+  text
+}
+
+fn Word.seen_by(self, shown: Map<Int, Int>) -> Text {
+  overflow = "65534 orig_{@name.text}={@value.text()}"
+  match @value {
+    :plain(id) | :padded(id) => shown.get(id).map(to => "{to}") else overflow
+    :odd(odd) => if odd.is_garbled { overflow } else { odd.text }
+  }
+}
+
+// The library can't see the simulated disk, so it's told the ranges. test/maps.py has it read them.
+fn install_maps(maps: Maps) {
+  var loaded = List<MapFile>()
+  for at, proposals in maps {
+    (ranges, _) = model_of_map(proposals)
+    lines = ranges.map(range => "{range.inside} {range.outside} {range.count}\n")
+    scenarios.write_file("maps/v{at}.map", lines.join(""))
+    loaded.push(MapFile { namespace: "v{at}", ranges: ranges.sorted_by(range => range.inside) })
+  }
+
+  Library.read_maps.answer_next(loaded)
+}
+
+type PieceSize = Int where 1 <= it <= 300
+
+test "every viewer's stream matches a model, however the input arrives" (
+  maps: Maps,
+  records: Records,
+  ends_in_newline: Bool,
+  piece_size: PieceSize,
+) with scenarios {
+  ending = if ends_in_newline { "\n" } else { "" }
+  input = records.map(record => record.text(none)).join("\n") + ending
+  garbled_count = records.sum(record => record.garbled_count())
+
+  with_tool(() => {
+    install_maps(maps)
+    process = start_command("--maps maps --out out")
+    for piece in input.bytes.chunks(piece_size) {
+      process.type_text(piece.utf8_lossy())
+      scenarios.wait(10ms)
+    }
+
+    process.close_input()
+    expect process.wait_for_exit(1m) == if garbled_count == 0 { 0 } else { 1 }
+    expect garbled_count == 0 or process.stderr().starts_with("audit-rewrite: {garbled_count} user")
+    for at, proposals in maps {
+      (_, shown) = model_of_map(proposals)
+      expected = records.map(record => record.text(shown)).join("\n") + ending
+      expect read_file("out/v{at}.log") == expected
+    }
+  })
+}
