@@ -1,0 +1,103 @@
+#!/usr/bin/env python3
+"""Gives generated map files to the built program, so that the real library reads them.
+
+The program checks that reading against its own proved one, and exits with 4 if they differ. This
+also shows what that check can't: that the library doesn't refuse a valid map.
+"""
+
+import os
+import pathlib
+import random
+import subprocess
+import unittest
+
+UNSET = 4294967295
+IDS = [*range(30), 65534, *range(UNSET - 30, UNSET + 1)]
+BLANKS = [b" ", b"   ", b"\t", b"\v", b"\f"]
+COMMENTS = [b"", b"", b"#", b"# 1 2 3", b"#\xff#\x85 4 5 6"]
+LINE_ENDS = [b"\n", b"\n\n", b"\r\n", b"\r", b"\n# 7 8 9\n"]
+BAD_LINES = [
+    b"1 2", b"50 50 1 1", b"50 50 #1", b"50,50,1", b"-50 50 1", b"+50 50 1", b"5_0 50 1", b"0x50 50 1",
+    b"50 50 1.0", b"50\xa050 1", b"50\x1c50 1", b"50 50 1\0", b"\xef\xbb\xbf50 50 1", "５ 50 1".encode(),
+    b"50 50 0", b"4294967295 50 1", b"50 4294967295 1", b"4294967346 50 1", b"50 50 4294967297",
+]
+
+rng = random.Random(1)
+pathlib.Path("records").write_text("".join(f"uid={id}\n" for id in IDS))
+
+
+def generate_map():
+    """Returns some ranges that don't overlap, and what each ID that they cover is shown as."""
+    ranges, shown = [], {}
+    for _ in range(rng.randrange(12)):
+        inside, outside, count = rng.choice(IDS), rng.choice(IDS), rng.randint(1, 6)
+        pairs = {inside + n: outside + n for n in range(count)}
+        if not any(a in shown or b in shown.values() or UNSET in (a, b) for a, b in pairs.items()):
+            ranges.append((inside, outside, count))
+            shown.update(pairs)
+    return ranges, shown
+
+
+def spell(numbers):
+    words = [b"0" * rng.choice([0, 0, 1, 25]) + b"%d" % number for number in numbers]
+    line = rng.choice(BLANKS).join(words)
+    return rng.choice([b"", *BLANKS]) + line + rng.choice([b"", *BLANKS]) + rng.choice(COMMENTS)
+
+
+def write_map(path, lines):
+    rng.shuffle(lines)
+    contents = b"".join(line + rng.choice(LINE_ENDS) for line in lines)
+    path.parent.mkdir(exist_ok=True)
+    path.write_bytes(rng.choice([contents, contents.rstrip(b"\r\n")]))
+
+
+def run(folder):
+    command = [os.environ["PROGRAM"], "--maps", folder, "--out", f"{folder}.out", "records"]
+    return subprocess.run(command, capture_output=True, timeout=120)
+
+
+def expected_record(id, shown):
+    if id == UNSET:
+        return f"uid={id}\n"
+    return f"uid={shown[id]}\n" if id in shown else f"uid=65534 orig_uid={id}\n"
+
+
+class Maps(unittest.TestCase):
+    def test_each_valid_map_gets_its_own_stream(self):
+        names = ["é", "Z", "a b", "a-b", "a.b", "a", "a.map", ".hidden", *map(str, range(200))]
+        expected = {}
+        for name in names:
+            ranges, shown = generate_map()
+            write_map(pathlib.Path("valid", f"{name}.map"), [spell(each) for each in ranges])
+            expected[f"{name}.log"] = "".join(expected_record(id, shown) for id in IDS)
+        for other in [".map", "..map", "a.MAP", "a.map~", "map", os.fsdecode(b"\xff")]:
+            pathlib.Path("valid", other).write_text("not a map")
+
+        ending = run("valid")
+        self.assertEqual((ending.returncode, ending.stderr), (0, b""))
+        self.assertEqual({path.name: path.read_text() for path in pathlib.Path("valid.out").iterdir()}, expected)
+
+    def assert_refused(self, folder, ranges, bad_line):
+        write_map(pathlib.Path(folder, "a.map"), [b"0 0 1"])
+        write_map(pathlib.Path(folder, "b.map"), [*map(spell, ranges), bad_line])
+        ending = run(folder)
+        self.assertEqual(ending.returncode, 2, (bad_line, ending.stderr))
+        self.assertIn(b": b.map: ", ending.stderr)
+        self.assertFalse(os.path.exists(f"{folder}.out"))
+
+    def test_one_bad_line_refuses_the_run(self):
+        for number, line in enumerate(BAD_LINES):
+            self.assert_refused(f"bad{number}", generate_map()[0], line)
+
+    def test_one_shared_id_refuses_the_run(self):
+        for number in range(10):
+            ranges, shown = generate_map()
+            while not shown:
+                ranges, shown = generate_map()
+            inside, outside = rng.choice(list(shown.items()))
+            self.assert_refused(f"inside{number}", ranges, spell([inside, 1000, 1]))
+            self.assert_refused(f"outside{number}", ranges, spell([1000, outside, 1]))
+
+
+if __name__ == "__main__":
+    unittest.main()
