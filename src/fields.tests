@@ -24,6 +24,10 @@ test "a quoted value isn't searched" {
 
 test "an unclosed quote hides nothing" { expect found_in("comm=\"a uid=5") == "uid=5" }
 
+test "a quote is closed by the next one in the record" {
+  expect found_in("comm=\"a uid=5 exe=\"/bin/ls\" auid=6") == "auid=6"
+}
+
 test "id is a user only in a record about an account" {
   kind = each("USER_LOGIN", "ADD_USER", "DEL_USER", "CHUSER_ID", "ACCT_LOCK", "ACCT_UNLOCK")
   expect found_in("node=a type={kind} msg='type=x id=7'") == "id=7"

@@ -103,6 +103,16 @@ test "a disk that fills up in mid-stream is reported" with scenarios {
   })
 }
 
+test "whatever fails, exit code 0 means that every stream is whole and saved" with scenarios {
+  with_tool(() => {
+    ending = simulate(() => run_command("{command} in"))
+    if ending.exit_code == 0 {
+      scenarios.power_loss()
+      expect read_file("out/web.log") == for_web and read_file("out/db.log") == for_db
+    }
+  })
+}
+
 test "of two runs into one folder at once, only one writes" with scenarios {
   with_tool(() => {
     runs = [1, 2].map(id => start_command(command, piped_input: "uid={id}\n".bytes))
