@@ -97,6 +97,15 @@ pub fn Viewers.translate(self, viewer: Viewer, user_ids: [Id]) -> Map<Id, View> 
     }
   }
 
+  // Right answers are never refused.
+  claim if fails {
+    every Viewers.ask_library(_, _, _) returned given {
+      any at in 0..min(user_ids.size, given.size) {
+        not ids.is_right(viewer.map.ranges, user_ids[at], given[at])
+      }
+    }
+  }
+
   answers = @ask_library(viewer.name, user_ids)
   var views = Map<Id, View>()
   for at, id in user_ids {
