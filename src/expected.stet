@@ -49,12 +49,7 @@ pub proof fn joins(first: [u8], second: [u8], ranges: [Range]) {
   claim stream(first + second, ranges) == stream(first, ranges) + stream(second, ranges)
   claim is_whole_records(stream(first, ranges))
 
-  if first.find('\n') is some(end) {
-    prove (first + second).find('\n') == end
-    prove (first + second)[end + 1..] == first[end + 1..] + second
-    prove (first + second)[..end] == first[..end]
-    joins(first[end + 1..], second, ranges)
-  }
+  if first.find('\n') is some(end) { joins(first[end + 1..], second, ranges) }
 }
 
 // No record is split or merged with another, whatever its fields hold.
@@ -64,10 +59,7 @@ pub proof fn keeps_record_count(text: [u8], ranges: [Range]) {
 
   line = text[..text.find('\n') else text.size]
   adds_no_newline(line, 0, syntax.user_fields(line), ranges)
-  if line.size < text.size {
-    prove text == line + ['\n'] + text[line.size + 1..]
-    keeps_record_count(text[line.size + 1..], ranges)
-  }
+  if line.size < text.size { keeps_record_count(text[line.size + 1..], ranges) }
 }
 
 proof fn adds_no_newline(text: [u8], from: Int, places: [Place], ranges: [Range]) {

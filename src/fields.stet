@@ -24,7 +24,6 @@ pub fn user_fields(record: [u8]) -> List<Span> {
     invariant found.map(each => each.place()) + syntax.user_fields_from(record, at, record_type)
       == syntax.user_fields(record)
     invariant every each in found { each.end <= at }
-    invariant every i in 1..found.size { found[i - 1].end <= found[i].name_start }
 
     name = record[span.name_start..span.value_start - 1]
     value = record[span.value_start..span.end]

@@ -126,6 +126,8 @@ pub fn Batch.rewrite(self, views: Map<Id, View>) -> List<u8> {
 
   claim never panics
   claim result == @fields.flat_map(field => field.before + shown_value(field, views)) + @rest
+
+  // Given right answers, a batch is rewritten just as the spec asks.
   claim every map: IdMap {
     if @is_answered(map, views) { result == expected.stream(@text, map.ranges) }
   } by {
@@ -151,7 +153,7 @@ pub fn Batch.rewrite(self, views: Map<Id, View>) -> List<u8> {
   output
 }
 
-// Given right answers, a batch is rewritten just as the spec asks.
+// Whether `views` has the right answer for each ID in the batch.
 pub spec fn Batch.is_answered(self, map: IdMap, views: Map<Id, View>) -> Bool {
   every id: Id {
     if @mentions(id) {
@@ -191,16 +193,5 @@ proof fn shows_expected(batch: Batch, map: IdMap, views: Map<Id, View>) {
 
   prove every field in batch.fields {
     shown_value(field, views) == expected.value(field.name, field.value, map.ranges)
-  } by {
-    shows_expected_value(field, map, views)
   }
-}
-
-proof fn shows_expected_value(field: Field, map: IdMap, views: Map<Id, View>) {
-  require is_content_of(field.value, field.content)
-  require if field.content is :id(id) {
-    views.get(id) is some(view) and ids.is_right(map.ranges, id, view)
-  }
-
-  claim shown_value(field, views) == expected.value(field.name, field.value, map.ranges)
 }

@@ -75,7 +75,6 @@ fn read_and_compare(folder: Path) -> List<Viewer> {
     all.push(Viewer { name, map })
   }
 
-  prove all.map(viewer => viewer.name) == names
   all
 }
 

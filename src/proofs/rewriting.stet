@@ -10,7 +10,6 @@ proof fn starts(contents: [u8], at: Int, all: [Viewer]) {
     )
   } by {
     expected.joins(contents[..at], contents[at..], viewer.map.ranges)
-    prove contents[..at] + contents[at..] == contents
   }
 }
 
@@ -29,7 +28,6 @@ proof fn adds_batch(contents: [u8], at: Int, batch: [u8], all: [Viewer]) {
   require at + batch.size == contents.size or expected.is_whole_records(batch)
   claim goes_on(contents, at, batch, all)
 
-  prove contents[..at + batch.size] == contents[..at] + batch
   prove every viewer in all {
     expected.stream(contents[..at] + batch, viewer.map.ranges)
       == expected.stream(contents[..at], viewer.map.ranges)

@@ -22,29 +22,12 @@ proof fn stops_at_word(record: [u8], from: Int, start: Int, equals: Int) {
   claim field_from(record, from) is some(place)
     and (place.end <= start or (place.name_start == start and place.value_start == equals + 1))
 
-  names_are_plain(record[start..equals])
-  prove every at in start..equals { record[at] != '=' and not is_separator(record[at]) } by {
-    prove record[start..equals][at - start] == record[at]
-  }
-
-  prove record[from..][equals - from] == '='
-  prove if from < start { is_separator(record[from..][start - 1 - from]) }
   if record[from..].find_where(byte => byte == '=' or is_separator(byte)) is some(size) {
     name_end = from + size
-    if from == start {
-      prove name_end == equals
-    } else if record[name_end] != '=' {
+    if from < start and record[name_end] != '=' {
       stops_at_word(record, name_end + 1, start, equals)
-    } else {
-      prove is_separator(record[name_end + 1..][start - 2 - name_end])
-      prove name_end + 1 + value_size(record[name_end + 1..]) <= start
     }
   }
-}
-
-proof fn names_are_plain(name: [u8]) {
-  require is_user_field(name, [])
-  claim every byte in name { byte != '=' and not is_separator(byte) }
 }
 
 spec fn is_between_words(record: [u8], at: Int) -> Bool {
