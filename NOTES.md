@@ -19,11 +19,13 @@
 - A record is one line of Linux audit text. It needn't be UTF-8.
 - The user fields are `uid`, `auid`, `euid`, `suid`, `fsuid`, `old-auid`, `sauid`, `ouid`, `oauid`, `iuid`, `inode_uid` and `obj_uid`. So is `id`, in records of the types `USER_*`, `ADD_USER`, `DEL_USER`, `CHUSER_ID`, `ACCT_LOCK` and `ACCT_UNLOCK`.
 - Fields inside `msg='…'` are rewritten. Text inside a double-quoted value isn't, and nor are names such as auditd's `UID="root"`.
+- A double quote that starts a value is closed by the next one in the record, even if that was meant to open another value. If there's no other, it's an ordinary character.
 - A user field that holds `-1`, `unset`, `?` or nothing names nobody, and is left alone. Any other value that isn't a 32-bit decimal number becomes the overflow ID, with its original kept. The run carries on, so that one bad record can't stop the stream, and ends with exit code 1.
 - The original is the `orig_` field right after an overflow ID. One that was already in the input is copied like any other text.
+- Files in the maps folder that aren't named NAMESPACE.map are ignored, and dots alone aren't a namespace.
 - One bad map refuses the whole run, as does a folder with no maps.
 - An output file is never replaced or added to. If one exists, the run is refused. New ones can only be read by their owner.
 - FILE is read up to the size that it had when the run began. To follow a growing log, pipe it in.
 - The map files are only read as the run begins. A restarted library gets those same ranges.
 - The library and the command each read the maps, and have to agree. If they don't in three tries, the run is refused with exit code 4. So a map has to be a regular file, or a link to one in the same folder, and can't be a pipe.
-- A lookup that crashes the library is tried three times in all, and then the run stops with exit code 4. A crash while the maps are first loaded, before anything is written, ends the run with 101.
+- A lookup that crashes the library is tried three times in all, and then the run stops with exit code 4. A crash while the maps are first loaded, before anything is written, ends the run with 101. A library that hangs is waited for, with no time limit.

@@ -36,24 +36,32 @@ prints
 | 1 | Every record was written, but some user field held something other than an ID. |
 | 2 | An option or a map was refused, or the input couldn't be read. |
 | 3 | An output already exists, or couldn't be written. |
-| 4 | The library kept crashing, or gave a wrong answer. |
-| 101 | The library crashed while the maps were first loaded. Nothing was written. |
+| 4 | The library kept crashing, misread the maps or gave a wrong answer. |
+| 101 | The library crashed while the maps were first loaded, before anything was written. An internal error ends this way too. |
 
 After exit code 4, each stream holds the first records of the input, whole and rightly rewritten. Some streams may have got further than others.
 
 NOTES.md lists the user fields and the smaller rules.
 
 ## How sure it is
-**Checked on every call.** Nothing is proved about the Python. Its maps and its answers are checked as they come back, and a wrong one is never used. It's proved that:
-- No map that passes has ranges that overlap, on either side.
-- An answer passes exactly when it follows the table above, for the ranges that were loaded.
+**Checked on every call.** Nothing is proved about the Python. The command reads the map files itself as well, and checks the library's ranges and each of its answers against them. A wrong one is never used. It's proved that:
+- An answer passes exactly when it follows the table above.
 - Only one answer passes for an ID, so a restarted library can't give a different one.
 - No two IDs are mapped to the same ID, and none to the unset ID.
 
-**Proved.** Rewriting keeps all of the text around the user fields that were found, in order. It gives each of those fields the answer for the ID that was read from it: the same text if that's unset, the new ID if it's mapped, and otherwise 65534 and the original.
+**Proved.** If the command runs and exits with 0 or 1, each viewer's file has been given the whole input, with every record once and in order, and with nothing changed but the user fields, which follow the table above for that viewer's map. That holds however the input arrives. src/expected.stet defines that text, and src/syntax.stet defines a user field. It's also proved that:
+- There's a viewer for each NAMESPACE.map that the folder lists, and it has just the ranges in that file.
+- The command's own reading accepts a map exactly when it has nothing but ranges, comments and blank lines, and no two ranges overlap on either side. No output is created until every map has been accepted.
+- A field's ID is the number that its digits spell, and the library is asked about every such ID.
+- A word such as `uid=7` is always rewritten unless it's inside a double-quoted value, and a word with any other name never is. For `id`, the proof only shows that the code follows the list of record types in src/syntax.stet.
+- No record is split in two or merged with another.
+- If the run stops early, each file has been given the first of its records, whole and right. A write that itself fails may leave part of one more batch.
+
+The proofs stop at the calls that read and write files. They take it that the input's bytes don't change as they're read, and that nobody else writes to the outputs. They don't say that a run succeeds.
 
 **Only tested:**
-- Reading the map files, and that the library accepts valid maps and gives answers that pass.
-- Finding the user fields, and reading their numbers.
-- Splitting the input into records, and writing each viewer's version to that viewer's file.
-- Carrying on after a crash. test/crash.sh kills the real library between calls and during one, after changing and deleting the map files.
+- That the library accepts valid maps and gives answers that pass, so that a good run does succeed. test/maps.py has it read generated map files.
+- Carrying on after a crash. test/crash.sh kills the real library between calls and during one, after changing and deleting the map files. test/faults.sh gives it bugs that crash it or make it wrong.
+- Which exit code and message each problem gets, including 1 as against 0.
+- That a record is written as soon as it arrives, and that the files survive a power cut after exit code 0.
+- That an output is never replaced, and that only its owner can read it.
