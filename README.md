@@ -64,4 +64,5 @@ The proofs stop at the calls that read and write files. They take it that the in
 - Carrying on after a crash. test/crash.sh kills the real library between calls and during one, after changing and deleting the map files. test/faults.sh gives it bugs that crash it or make it wrong.
 - Which exit code and message each problem gets, including 1 as against 0.
 - That a record is written as soon as it arrives, and that the files survive a power cut after exit code 0.
+- That a viewer's files are named NAMESPACE.map and NAMESPACE.log, since the claims use the code's own two functions for those names.
 - That an output is never replaced, and that only its owner can read it.

@@ -26,7 +26,7 @@ claim before Library.read_maps(_) { not outputs.create called }
 
 // Files are only created by `outputs.create`, and only written by `rewrite_all`, whose claims say
 // what they get.
-claim never uses files except [files.read, outputs.create, outputs.Stream.add, outputs.Stream.sync]
+claim never uses files except [files.read, outputs.create, outputs.Stream.add, io.File.sync]
 claim never uses outputs.Stream.add except [rewriting.rewrite_all]
 
 table Problem | exit_code: u8 {
@@ -44,7 +44,9 @@ fn report(problem: Problem, message: Str) -> u8 {
 fn run(options: Options) -> Int {
   // The input that was named is rewritten for the viewers in --maps, each to its own file in --out.
   claim before rewriting.rewrite_all(input, _, _) {
-    if options.file is some(file) { input.name == file.path().display() }
+    any io.reader_or_stdin(path) returned opened {
+      path == options.file?.path() and opened.name == input.name
+    }
   }
 
   claim before rewriting.rewrite_all(_, given, _) {

@@ -12,6 +12,12 @@ pub type Stream { pub readonly file: io.File, pub readonly written: ProofOnly<Li
 pub fn create(path: Path, names: [Text]) -> List<Stream> {
   claim if succeeds { result.size == names.size }
   claim if succeeds { are_new_streams(path, names, result) }
+  claim never uses files except [
+    io.Folder.open_or_create,
+    io.Folder.create_new,
+    io.Folder.remove,
+    io.Folder.sync,
+  ]
 
   folder = io.Folder.open_or_create(path)
   var streams = List<Stream>()
@@ -42,6 +48,7 @@ fn file_name(viewer_name: Str) -> Text { "{viewer_name}.log" }
 
 pub fn Stream.add(edit self, text: [u8]) {
   claim before io.File.add(file, added) { file.name == (old self).file.name and added == text }
+  claim never uses files except [io.File.add]
   claim io.File.add.calls.size <= 1
   claim if succeeds { io.File.add returned _ and @written == old @written + text }
   claim if fails { @written == old @written }
