@@ -24,8 +24,9 @@ test "a quoted value isn't searched" {
 
 test "an unclosed quote hides nothing" { expect found_in("comm=\"a uid=5") == "uid=5" }
 
-test "a quote is closed by the next one in the record" {
-  expect found_in("comm=\"a uid=5 exe=\"/bin/ls\" auid=6") == "auid=6"
+test "a quote isn't closed by one that opens another value" {
+  later = each("/bin/ls", "(sd-pam)", "")
+  expect found_in("comm=\"a uid=5 exe=\"{later}\" auid=6") == "uid=5 auid=6"
 }
 
 test "id is a user only in a record about an account" {
