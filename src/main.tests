@@ -299,8 +299,24 @@ type Value = plain(SmallId) | padded(SmallId) | odd(Odd)
 data Word { name: FieldName, value: Value, gap: Gap }
 type Words = List<Word> where it.size <= 4
 
+table Last | text: Str {
+  nothing  | ""
+  path     | "exe=\"/bin/ls\""
+  brackets | "comm=\"(sd-pam)\""
+  empty    | "key=\"\"'"
+  equals   | "a0=\"x=\""
+}
+
 // A record has some fields, some that are inside quotes, and some after a quote that's left open.
-data Record { kind: Kind, first: Words, quoted: Words, after_open_quote: Words?, has_cr: Bool }
+data Record {
+  kind: Kind,
+  first: Words,
+  quoted: Words,
+  after_open_quote: Words?,
+  last: Last,
+  has_cr: Bool,
+}
+
 type Records = List<Record> where it.size <= 6
 
 fn Value.text(self) -> Text {
@@ -324,8 +340,8 @@ fn Record.garbled_count(self) -> Int {
 // The record as a viewer with the map `shown` should see it, or as it's input if that's none.
 fn Record.text(self, shown: Map<Int, Int>?) -> Text {
   var line = "{@kind.text}{@words(@first, shown)} comm=\"{@words(@quoted, none)}\" "
-  if @after_open_quote is some(last) { line += "cmd=\"open {@words(last, shown)}" }
-  line + if @has_cr { "\r" } else { "" }
+  if @after_open_quote is some(words) { line += "cmd=\"open {@words(words, shown)}" }
+  line + @last.text + if @has_cr { "\r" } else { "" }
 }
 
 fn Record.words(self, words: Words, shown: Map<Int, Int>?) -> Text {

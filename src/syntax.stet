@@ -70,14 +70,22 @@ spec fn is_user_word(record: [u8], start: Int, equals: Int) -> Bool {
     and record[equals] == '='
 }
 
-// Whether `at` comes after an =" and before the quote that closes it.
+// Whether `at` comes after an =" and before the quote that closes it. That can't be the start of
+// another value, such as exe="/bin/ls".
 spec fn is_quoted(record: [u8], at: Int) -> Bool {
   any open in 1..min(at, record.size) {
     record[open - 1] == '='
       and record[open] == '"'
       and record[open + 1..].find('"') is some(size)
       and at <= open + 1 + size
+      and not starts_value(record, open + 1 + size)
   }
+}
+
+spec fn starts_value(record: [u8], quote: Int) -> Bool {
+  0 < quote < record.size - 1
+    and record[quote - 1] == '='
+    and (record[quote + 1] == '(' or not is_separator(record[quote + 1]))
 }
 
 spec fn has_field(places: [Place], start: Int, equals: Int) -> Bool {
