@@ -19,7 +19,7 @@
 - A record is one line of Linux audit text. It needn't be UTF-8.
 - The user fields are `uid`, `auid`, `euid`, `suid`, `fsuid`, `old-auid`, `sauid`, `ouid`, `oauid`, `iuid`, `inode_uid` and `obj_uid`. So is `id`, in records of the types `USER_*`, `ADD_USER`, `DEL_USER`, `CHUSER_ID`, `ACCT_LOCK` and `ACCT_UNLOCK`.
 - Fields inside `msg='…'` are rewritten. Text inside a double-quoted value isn't, and nor are names such as auditd's `UID="root"`.
-- A double quote that starts a value is closed by the next one in the record, even if that was meant to open another value. If there's no other, it's an ordinary character.
+- A double quote that starts a value is closed by the next one in the record. If there's no other, or the next looks like the start of another value, as in `comm="a uid=5 exe="/bin/ls"`, it's an ordinary character, and the fields after it are rewritten.
 - A user field that holds `-1`, `unset`, `?` or nothing names nobody, and is left alone. Any other value that isn't a 32-bit decimal number becomes the overflow ID, with its original kept. The run carries on, so that one bad record can't stop the stream, and ends with exit code 1.
 - The original is the `orig_` field right after an overflow ID. One that was already in the input is copied like any other text.
 - Files in the maps folder that aren't named NAMESPACE.map are ignored, and dots alone aren't a namespace.

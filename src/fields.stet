@@ -61,7 +61,13 @@ fn next_field(record: [u8], from: Size) -> Span? {
 fn value_size(rest: [u8]) -> Size {
   claim result == syntax.value_size(rest)
 
-  if rest.starts_with("\"") and rest[1..].find('"') is some(size) { return size + 2 }
+  if rest.starts_with("\"") and rest[1..].find('"') is some(size) {
+    opens_another = rest[size] == '='
+      and rest.get(size + 2) is some(next)
+      and (next == '(' or not separators.has(next))
+    if not opens_another { return size + 2 }
+  }
+
   rest.find_in(separators) else rest.size
 }
 

@@ -29,6 +29,10 @@ test "a quote isn't closed by one that opens another value" {
   expect found_in("comm=\"a uid=5 exe=\"{later}\" auid=6") == "uid=5 auid=6"
 }
 
+test "a quoted value may end in an equals sign" {
+  expect found_in("a0=\"a uid=5 b=\"{each("", " ", "'", ")", ",", "\u{1d}")}") == ""
+}
+
 test "id is a user only in a record about an account" {
   kind = each("USER_LOGIN", "ADD_USER", "DEL_USER", "CHUSER_ID", "ACCT_LOCK", "ACCT_UNLOCK")
   expect found_in("node=a type={kind} msg='type=x id=7'") == "id=7"

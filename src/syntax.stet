@@ -9,12 +9,23 @@ pub spec fn is_separator(byte: u8) -> Bool {
   byte is ' ' | '\t' | '\r' | '\n' | '\'' | '(' | ')' | ',' | 0x1d
 }
 
-// A value runs to its closing double quote if it's quoted, and otherwise to the next separator.
+// A value runs to its closing double quote if it has one, and otherwise to the next separator.
 pub spec fn value_size(rest: [u8]) -> Int {
   claim 0 <= result <= rest.size
 
-  if rest.size > 0 and rest[0] == '"' and rest[1..].find('"') is some(size) { return size + 2 }
+  if rest.size > 0 and rest[0] == '"' and rest[1..].find('"') is some(size) {
+    if not starts_value(rest, size + 1) { return size + 2 }
+  }
+
   rest.find_where(byte => is_separator(byte)) else rest.size
+}
+
+// Whether a quote opens a value, as in exe="/bin/ls" or comm="(sd-pam)". The second one in a0="x="
+// doesn't, since its word ends there.
+spec fn starts_value(record: [u8], quote: Int) -> Bool {
+  0 < quote < record.size - 1
+    and record[quote - 1] == '='
+    and (record[quote + 1] == '(' or not is_separator(record[quote + 1]))
 }
 
 // The first NAME=VALUE word that starts at `from` or later.
@@ -70,8 +81,7 @@ spec fn is_user_word(record: [u8], start: Int, equals: Int) -> Bool {
     and record[equals] == '='
 }
 
-// Whether `at` comes after an =" and before the quote that closes it. That can't be the start of
-// another value, such as exe="/bin/ls".
+// Whether `at` comes after an =" and before the quote that closes it.
 spec fn is_quoted(record: [u8], at: Int) -> Bool {
   any open in 1..min(at, record.size) {
     record[open - 1] == '='
@@ -80,12 +90,6 @@ spec fn is_quoted(record: [u8], at: Int) -> Bool {
       and at <= open + 1 + size
       and not starts_value(record, open + 1 + size)
   }
-}
-
-spec fn starts_value(record: [u8], quote: Int) -> Bool {
-  0 < quote < record.size - 1
-    and record[quote - 1] == '='
-    and (record[quote + 1] == '(' or not is_separator(record[quote + 1]))
 }
 
 spec fn has_field(places: [Place], start: Int, equals: Int) -> Bool {
