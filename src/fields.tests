@@ -40,6 +40,11 @@ test "id is a user only in a record about an account" {
   expect found_in("id=7") == ""
 }
 
+test "a login that the kernel logs by its type's number has a user's id" {
+  record = "audit: type=1112 audit(1700000000.123:45): pid=812 uid=0 msg='op=login id=1000'"
+  expect found_in(record) == "uid=0 id=1000"
+}
+
 test "any bytes can be searched" (record: List<u8>) {
   expect user_fields(record + " uid=1".bytes).last()?.end == record.size + 6
 }
