@@ -45,6 +45,16 @@ test "a login that the kernel logs by its type's number has a user's id" {
   expect found_in(record) == "uid=0 id=1000"
 }
 
+// Each type's number and name, from libaudit's audit_msg_type_to_name.
+const record_types: [u8] = embed "../testdata/record_types.txt"
+
+test "a type's number means the same as its name" {
+  for line in record_types.utf8_lossy().lines() {
+    (number, some(name)) = line.cut(' ') else panic("each line has a number and a name")
+    expect (name, found_in("type={number} id=7")) == (name, found_in("type={name} id=7"))
+  }
+}
+
 test "any bytes can be searched" (record: List<u8>) {
   expect user_fields(record + " uid=1".bytes).last()?.end == record.size + 6
 }
