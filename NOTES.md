@@ -17,7 +17,7 @@
 - A map is also refused if a line isn't three numbers, or a range is empty or includes the unset ID on either side.
 - A map with no ranges is valid, and covers nothing.
 - A record is one line of Linux audit text. It needn't be UTF-8.
-- The user fields are `uid`, `auid`, `euid`, `suid`, `fsuid`, `old-auid`, `sauid`, `ouid`, `oauid`, `iuid`, `inode_uid` and `obj_uid`. So is `id`, in records of the types `USER_*`, `ADD_USER`, `DEL_USER`, `CHUSER_ID`, `ACCT_LOCK` and `ACCT_UNLOCK`.
+- The user fields are `uid`, `auid`, `euid`, `suid`, `fsuid`, `old-auid`, `sauid`, `ouid`, `oauid`, `iuid`, `inode_uid` and `obj_uid`. So is `id`, in records of the types `USER_*`, `ADD_USER`, `DEL_USER`, `CHUSER_ID`, `ACCT_LOCK` and `ACCT_UNLOCK`, whether the type is given by name or by number, as in the kernel's `type=1112`.
 - Fields inside `msg='…'` are rewritten. Text inside a double-quoted value isn't, and nor are names such as auditd's `UID="root"`.
 - A double quote that starts a value is closed by the next one in the record. If there's no other, or the next looks like the start of another value, as in `comm="a uid=5 exe="/bin/ls"`, it's an ordinary character, and the fields after it are rewritten.
 - A user field that holds `-1`, `unset`, `?` or nothing names nobody, and is left alone. Any other value that isn't a 32-bit decimal number becomes the overflow ID, with its original kept. The run carries on, so that one bad record can't stop the stream, and ends with exit code 1.

@@ -1,4 +1,5 @@
 // Finds the user fields in a Linux audit record, which is a line of NAME=VALUE words.
+import ./ids
 import ./syntax { Place }
 
 // The name is `name_start..value_start - 1`, and the value is `value_start..end`.
@@ -82,8 +83,14 @@ fn is_user_field(name: [u8], record_type: [u8]) -> Bool {
   }
 }
 
-// In other records, such as ADD_GROUP, `id` isn't a user's.
+// In other records, such as ADD_GROUP, `id` isn't a user's. auditd logs a type's name, and the
+// kernel its number.
 fn is_about_an_account(record_type: [u8]) -> Bool {
+  if ids.parse_number(record_type) is some(number) {
+    return number is 1100..=1102 | 1105..=1109 | 1112..=1115 | 1122..=1125 | 1135..=1137
+      or number is 2300 | 2305 | 2306 | 2310 | 2312 | 2313
+  }
+
   record_type.starts_with("USER_")
     or record_type is "ADD_USER" | "DEL_USER" | "CHUSER_ID" | "ACCT_LOCK" | "ACCT_UNLOCK"
 }

@@ -2,6 +2,8 @@
 // nothing with the code in fields.stet.
 part proofs/syntax
 
+import ./ids
+
 // The name is `name_start..value_start - 1`, and the value is `value_start..end`.
 pub spec data Place { name_start: Int, value_start: Int, end: Int }
 
@@ -45,10 +47,17 @@ pub spec fn field_from(record: [u8], from: Int) -> Place? {
 pub spec fn is_user_field(name: [u8], record_type: [u8]) -> Bool {
   is_about_an_account = record_type.starts_with("USER_")
     or record_type is "ADD_USER" | "DEL_USER" | "CHUSER_ID" | "ACCT_LOCK" | "ACCT_UNLOCK"
+    or (ids.number_in(record_type) is some(number) and is_account_type(number))
 
   name is "uid" | "auid" | "euid" | "suid" | "fsuid" | "old-auid" | "sauid"
     or name is "ouid" | "oauid" | "iuid" | "inode_uid" | "obj_uid"
     or (name == "id" and is_about_an_account)
+}
+
+// The numbers of those same types.
+spec fn is_account_type(number: u32) -> Bool {
+  number is 1100..=1102 | 1105..=1109 | 1112..=1115 | 1122..=1125 | 1135..=1137
+    or number is 2300 | 2305 | 2306 | 2310 | 2312 | 2313
 }
 
 // `record_type` is the first type that the record has given so far, or else is empty.
