@@ -103,6 +103,18 @@ test "a disk that fills up in mid-stream is reported" with scenarios {
   })
 }
 
+test "a disk that fills up in the middle of an ID leaves none of it" with scenarios {
+  with_tool(() => {
+    process = start_command(command)
+    process.type_text("uid=1000\n")
+    expect becomes_true(5s, () => read_file("out/web.log") == "uid=5000\n")
+    scenarios.main_host().edit_disk(disk => { disk.free_bytes = "uid=6".size })
+    process.type_text("uid=1\n")
+    expect process.wait_for_exit(5s) == 3
+    expect read_file("out/db.log") == "uid=0\n"
+  })
+}
+
 test "whatever fails, exit code 0 means that every stream is whole and saved" with scenarios {
   with_tool(() => {
     ending = simulate(() => run_command("{command} in"))
