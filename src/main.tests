@@ -115,6 +115,26 @@ test "a disk that fills up in the middle of an ID leaves none of it" with scenar
   })
 }
 
+fn is_whole_records_of(path: Str, expected: Str) -> Bool {
+  written = read_file(path) else ""
+  expected.starts_with(written) and (written.is_empty() or written.ends_with("\n"))
+}
+
+test "wherever the disk fills up, each stream ends with a whole record" with scenarios {
+  room = each(0..for_db.size + for_web.size)
+  with_tool(() => {
+    scenarios.main_host().edit_disk(disk => { disk.free_bytes = room })
+    process = start_command(command)
+    for line in sample.lines() {
+      process.type_text("{line}\n")
+      scenarios.wait(10ms)
+    }
+
+    expect process.wait_for_exit(5s) == 3
+    expect is_whole_records_of("out/db.log", for_db) and is_whole_records_of("out/web.log", for_web)
+  })
+}
+
 test "whatever fails, exit code 0 means that every stream is whole and saved" with scenarios {
   with_tool(() => {
     ending = simulate(() => run_command("{command} in"))
