@@ -39,7 +39,7 @@ prints
 | 4 | The library kept crashing, misread the maps or gave a wrong answer. |
 | 101 | The library crashed while the maps were first loaded, before anything was written. An internal error ends this way too. |
 
-After exit code 4, each stream holds the first records of the input, whole and rightly rewritten. Some streams may have got further than others.
+If a run stops partway with 2, 3 or 4, each stream holds the first records of the input, whole and rightly rewritten. Some streams may have got further than others. A stream can only end in part of a record if the input does, the command is killed or loses power, or the disk refuses both a write and cutting it off again.
 
 NOTES.md lists the user fields and the smaller rules.
 
@@ -55,7 +55,7 @@ NOTES.md lists the user fields and the smaller rules.
 - A field's ID is the number that its digits spell, and the library is asked about every such ID.
 - A word such as `uid=7` is always rewritten unless it's inside a double-quoted value, and a word with any other name never is. For `id`, the proof only shows that the code follows the list of record types in src/syntax.stet.
 - No record is split in two or merged with another.
-- If the run stops early, each file has been given the first of its records, whole and right. A write that itself fails may leave part of one more batch.
+- If the run stops early, each file has been given the first of its records, whole and right. If a write itself fails, the command asks for the file to be cut back to just those.
 
 The proofs stop at the calls that read and write files. They take it that the input's bytes don't change as they're read, and that nobody else writes to the outputs. They don't say that a run succeeds.
 

@@ -5,7 +5,8 @@ import io
 const file_mode = 0o600
 
 // `written` is all that has been added to the file, not counting a write that failed.
-pub type Stream { pub readonly file: io.File, pub readonly written: ProofOnly<List<u8>> }
+pub type Stream { pub readonly file: io.File, pub readonly written: ProofOnly<List<u8>>, size: Int }
+  claim @size == @written.size
 
 // Creates NAME.log for each name, or else none of them. No file is ever replaced, since it may be
 // the input, or the only copy of an earlier run's records.
@@ -28,7 +29,7 @@ pub fn create(path: Path, names: [Text]) -> List<Stream> {
       fail e
     }
 
-    streams.push(Stream { file, written: proof_only([]) })
+    streams.push(Stream { file, written: proof_only([]), size: 0 })
   }
 
   folder.sync()
@@ -46,15 +47,27 @@ pub spec fn are_new_streams(path: Path, names: [Text], streams: [Stream]) -> Boo
 
 fn file_name(viewer_name: Str) -> Text { "{viewer_name}.log" }
 
+// A write that fails is taken back, since the start of an ID would read as another user's.
 pub fn Stream.add(edit self, text: [u8]) {
   claim before io.File.add(file, added) { file.name == (old self).file.name and added == text }
-  claim never uses files except [io.File.add]
+  claim never uses files except [io.File.add, io.File.resize]
   claim io.File.add.calls.size <= 1
   claim if succeeds { io.File.add returned _ and @written == old @written + text }
   claim if fails { @written == old @written }
   claim @file.name == (old self).file.name
 
-  @file.add(text)
+  // The file is cut just when the write fails, and loses nothing that came before it.
+  claim (io.File.resize called) == fails
+  claim before io.File.resize(file, size) {
+    file.name == (old self).file.name and size == (old self).written.size
+  }
+
+  @file.add(text) catch cause {
+    @file.resize(@size) catch _ {}  // The write's failure is the one to report.
+    fail cause
+  }
+
+  @size += text.size
   @written = proof_only(@written + text)
 }
 
