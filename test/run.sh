@@ -51,9 +51,8 @@ expect_exit 0 "$PROGRAM" --maps linked --out by_link in
 diff views/web.log by_link/web.log
 
 mkfifo linked/piped.map
-timeout 60 cp maps/web.map linked/piped.map &
-expect_exit 2 "$PROGRAM" --maps linked --out refused in
-expect_text err "it's a pipe"
+expect_exit 2 timeout 20 "$PROGRAM" --maps linked --out refused in
+expect_text err "piped.map: it isn't a regular file"
 test ! -e refused
 
 # Running out of descriptors leaves no empty streams in the way of the next run.
