@@ -5,9 +5,11 @@ The program checks that reading against its own proved one, and exits with 4 if 
 also shows what that check can't: that the library doesn't refuse a valid map.
 """
 
+import itertools
 import os
 import pathlib
 import random
+import socket
 import subprocess
 import unittest
 
@@ -51,9 +53,11 @@ def write_map(path, lines):
     path.write_bytes(rng.choice([contents, contents.rstrip(b"\r\n")]))
 
 
-def run(folder):
+def run(folder, timeout=120):
     command = [os.environ["PROGRAM"], "--maps", folder, "--out", f"{folder}.out", "records"]
-    return subprocess.run(command, capture_output=True, timeout=120)
+    # The limit stops a library that reads an endless file before it has all of the machine's memory.
+    environment = {**os.environ, "STET_FOREIGN_MB": "2000"}
+    return subprocess.run(command, capture_output=True, timeout=timeout, env=environment)
 
 
 def expected_record(id, shown):
@@ -80,8 +84,11 @@ class Maps(unittest.TestCase):
     def assert_refused(self, folder, ranges, bad_line):
         write_map(pathlib.Path(folder, "a.map"), [b"0 0 1"])
         write_map(pathlib.Path(folder, "b.map"), [*map(spell, ranges), bad_line])
-        ending = run(folder)
-        self.assertEqual(ending.returncode, 2, (bad_line, ending.stderr))
+        with self.subTest(line=bad_line):
+            self.assert_blames_b(folder, run(folder))
+
+    def assert_blames_b(self, folder, ending):
+        self.assertEqual(ending.returncode, 2, ending.stderr)
         self.assertIn(b": b.map: ", ending.stderr)
         self.assertFalse(os.path.exists(f"{folder}.out"))
 
@@ -97,6 +104,32 @@ class Maps(unittest.TestCase):
             inside, outside = rng.choice(list(shown.items()))
             self.assert_refused(f"inside{number}", ranges, spell([inside, 1000, 1]))
             self.assert_refused(f"outside{number}", ranges, spell([1000, outside, 1]))
+
+    def test_anything_but_a_regular_file_refuses_the_run(self):
+        def busy_pipe(path):
+            os.mkfifo(path)
+            writer = os.open(path, os.O_RDWR)
+            self.addCleanup(os.close, writer)
+            os.write(writer, b"0 0 1\n")
+
+        def unix_socket(path):
+            with socket.socket(socket.AF_UNIX) as listener:
+                listener.bind(path)
+
+        def link_to(target):
+            return lambda path: os.symlink(target, path)
+
+        kinds = {"folder": os.mkdir, "pipe": os.mkfifo, "busy_pipe": busy_pipe, "socket": unix_socket}
+        kinds |= {name: link_to(f"/dev/{name}") for name in ["null", "zero", "urandom"]}
+        kinds |= {"dangling": link_to("missing"), "loop": link_to("b.map")}
+        for (kind, make), name in itertools.product(kinds.items(), ["b.map", "target"]):
+            with self.subTest(kind=kind, name=name):
+                folder = f"{kind}_{name}"
+                write_map(pathlib.Path(folder, "a.map"), [b"0 0 1"])
+                make(f"{folder}/{name}")
+                if name == "target":
+                    os.symlink(name, f"{folder}/b.map")
+                self.assert_blames_b(folder, run(folder, timeout=20))
 
 
 if __name__ == "__main__":
