@@ -8,6 +8,7 @@ import bisect
 import collections
 import os
 import re
+import stat
 
 UNSET_ID = 4294967295
 OVERFLOW_ID = 65534
@@ -64,6 +65,9 @@ def parse_map(contents):
 def load_map(path):
     name = _printable(os.path.basename(path))
     try:
+        # Opening a pipe, or reading a device, may never end.
+        if not stat.S_ISREG(os.stat(path).st_mode):
+            raise MapError("it isn't a regular file")
         with open(path, "rb") as file:
             return parse_map(file.read())
     except OSError as error:
