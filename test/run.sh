@@ -38,6 +38,11 @@ diff -r views piped
 expect_exit 2 "$PROGRAM" --maps missing --out refused in
 expect_text err 'such file or'
 
+# A folder in place of the input leaves nothing in the way of the next run.
+expect_exit 2 "$PROGRAM" --maps maps --out again maps
+expect_text err "it's a folder"
+expect_exit 0 "$PROGRAM" --maps maps --out again in
+
 echo '1001 0 1' >> maps/db.map
 expect_exit 2 "$PROGRAM" --maps maps --out refused in
 expect_text err 'db.map: the ranges 1000 0 1 and 1001 0 1 overlap in their outside IDs'
