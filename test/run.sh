@@ -43,6 +43,23 @@ expect_exit 2 "$PROGRAM" --maps maps --out again maps
 expect_text err "it's a folder"
 expect_exit 0 "$PROGRAM" --maps maps --out again in
 
+# FILE is either rewritten in full, or refused before anything is created.
+ln -s in link_to_file
+ln -s maps link_to_folder
+ln -s missing dangling
+ln -s loop loop
+mkfifo pipe
+timeout 60 cp in pipe &
+for file in link_to_file pipe /dev/stdin /dev/fd/0; do
+  rm -rf whole
+  cat in | expect_exit 0 "$PROGRAM" --maps maps --out whole "$file"
+  diff -r views whole
+done
+for file in missing in/below dangling loop . maps/ link_to_folder /dev/fd/3; do
+  expect_exit 2 "$PROGRAM" --maps maps --out refused "$file" 3< maps
+  test ! -e refused || { echo "$file: it left $(ls refused)"; exit 1; }
+done
+
 echo '1001 0 1' >> maps/db.map
 expect_exit 2 "$PROGRAM" --maps maps --out refused in
 expect_text err 'db.map: the ranges 1000 0 1 and 1001 0 1 overlap in their outside IDs'
