@@ -40,6 +40,11 @@ fn report(problem: Problem, message: Str) -> u8 {
   io.report(problem.exit_code, "audit-rewrite: {system.unquoted_line(message)}")
 }
 
+// A folder can be opened, and would only fail at the first read, once the outputs exist.
+fn refuse_folder(path: Path) {
+  if io.stat(path)?.kind is some(:folder) { fail io.error(path, :is_folder) }
+}
+
 // Returns how many user fields were garbled.
 fn run(options: Options) -> Int {
   // The input that was named is rewritten for the viewers in --maps, each to its own file in --out.
@@ -64,6 +69,7 @@ fn run(options: Options) -> Int {
   }
 
   all_viewers = Viewers.load(options.maps.path())
+  if options.file is some(file) { refuse_folder(file.path()) }
   input = io.reader_or_stdin(options.file?.path())
   var streams = outputs.create(
     options.out.path(),
