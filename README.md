@@ -49,13 +49,14 @@ NOTES.md lists the user fields and the smaller rules.
 - Only one answer passes for an ID, so a restarted library can't give a different one.
 - No two IDs are mapped to the same ID, and none to the unset ID.
 
-**Proved.** If the command runs and exits with 0 or 1, each viewer's file has been given the whole input, with every record once and in order, and with nothing changed but the user fields, which follow the table above for that viewer's map. That holds however the input arrives. src/expected.stet defines that text, and src/syntax.stet defines a user field. It's also proved that:
+**Proved.** If the command accepts its options and exits with 0 or 1, each viewer's file has been given the whole input, with every record once and in order, and with nothing changed but the user fields, which follow the table above for that viewer's map. That holds however the input arrives. src/expected.stet defines that text, and src/syntax.stet defines a user field. It's also proved that:
 - There's a viewer for each NAMESPACE.map that the folder lists, and it has just the ranges in that file.
 - The command's own reading accepts a map exactly when it has nothing but ranges, comments and blank lines, and no two ranges overlap on either side. No output is created until every map has been accepted.
 - A field's ID is the number that its digits spell, and the library is asked about every such ID.
 - A word such as `uid=7` is always rewritten unless it's inside a double-quoted value, and a word with any other name never is. For `id`, the proof only shows that the code follows the list of record types in src/syntax.stet.
 - No record is split in two or merged with another.
-- If the run stops early, each file has been given the first of its records, whole and right. If a write itself fails, the command asks for the file to be cut back to just those.
+- No file is removed, except those that the run has just created, when it can't create the rest.
+- If the run stops early with an error, and isn't killed and doesn't panic, each file has been given the first of its records, whole and right. If a write itself fails, the command asks for the file to be cut back to just those.
 
 The proofs stop at the calls that read and write files. They take it that the input's bytes don't change as they're read, and that nobody else writes to the outputs. They don't say that a run succeeds.
 

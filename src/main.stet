@@ -29,6 +29,9 @@ claim before Library.read_maps(_) { not outputs.create called }
 claim never uses files except [files.read, outputs.create, outputs.Stream.add, io.File.sync]
 claim never uses outputs.Stream.add except [rewriting.rewrite_all]
 
+// Nothing else can use up any of the input.
+claim never uses Stdin except [io.reader_or_stdin, rewriting.rewrite_all]
+
 table Problem | exit_code: u8 {
   garbled_ids | 1
   bad_input   | 2
@@ -64,6 +67,7 @@ fn run(options: Options) -> Int {
     outputs.are_new_streams(options.out.path(), given.all.map(viewer => viewer.name), streams)
   }
 
+  claim io.reader_or_stdin.calls.size <= 1
   claim if succeeds {
     rewriting.rewrite_all returned _ and outputs.Stream.sync never failed
   }
@@ -88,7 +92,11 @@ fn run(options: Options) -> Int {
 
 fn main() -> u8 {
   // Apart from --help and the like, it only exits with 0 or 1 after a whole run.
+  claim if result <= 1 { run returned _ or cli.read failed }
   claim if run called and result <= 1 { run returned _ }
+  claim before run(given) {
+    any cli.read<Options>(_, _, _, _, _) returned parsed { parsed == given }
+  }
 
   options = cli.read<Options>("audit-rewrite") catch e { return cli.report(e) }
   garbled_count = run(options) catch e {

@@ -13,6 +13,10 @@ pub type Stream { pub readonly file: io.File, pub readonly written: ProofOnly<Li
 pub fn create(path: Path, names: [Text]) -> List<Stream> {
   claim if succeeds { result.size == names.size }
   claim if succeeds { are_new_streams(path, names, result) }
+
+  // It only removes files that it has just made, and only when it gives up.
+  claim before io.Folder.remove(_, removed) { io.Folder.create_new(path: removed) returned _ }
+  claim if succeeds { io.Folder.remove never called }
   claim never uses files except [
     io.Folder.open_or_create,
     io.Folder.create_new,
