@@ -22,6 +22,21 @@ test "mapped, unmapped and unset IDs" {
     == "auid=4294967295 uid=5000 gid=1000 euid=65534 orig_euid=7 res=1\n".bytes
 }
 
+// Whole records as auditd and the kernel write them, with `user` in each user field.
+fn sample_log(user: Int) -> Text {
+  """
+    type=SYSCALL msg=audit(1700000000.123:45): arch=c000003e syscall=59 success=yes exit=0 a0=1000 items=2 ppid=1000 pid=1001 auid=4294967295 uid={user} gid=1000 euid={user} suid={user} fsuid={user} egid=1000 tty=(none) ses=1000 comm="(sd-pam)" exe="/usr/bin/env" subj=u:r:t:s0:c1,c2 key=(null)\u{1d}ARCH=x86_64 AUID="unset" UID="ann"
+    type=EXECVE msg=audit(1700000000.123:45): argc=3 a0="env" a1="uid=1000" a2="LANG="
+    node=a type=PATH msg=audit(1700000000.123:45): item=0 name="/it's" inode=1000 ouid={user} ogid=1000
+    type=LOGIN msg=audit(1700000000.124:46): pid=812 uid={user} old-auid=4294967295 auid={user} res=1
+    type=USER_AVC msg=audit(1700000000.125:47): uid={user} msg='avc:  denied  \{ send_msg } exe="/usr/bin/dbus-daemon" sauid={user} addr=? terminal=?'
+    type=ADD_GROUP msg=audit(1700000000.126:48): uid={user} msg='op=adding group id=1000 res=success'
+    [   12.345678] audit: type=1112 audit(1700000000.127:49): uid={user} msg='op=login id={user} res=success'
+    """
+}
+
+test "a sample of a log" { expect rewritten(sample_log(1000)) == sample_log(5000).bytes }
+
 test "a field that appears twice keeps each original beside it" {
   expect rewritten("uid=7 msg='uid=08'") == "uid=65534 orig_uid=7 msg='uid=65534 orig_uid=08'".bytes
 }
