@@ -34,10 +34,10 @@ prints
 |-|-|
 | 0 | Every record was rewritten. |
 | 1 | Every record was written, but some user field held something other than an ID. |
-| 2 | An option or a map was refused, or the input couldn't be read. |
+| 2 | An option or a map was refused, the input couldn't be read, or the library couldn't start. |
 | 3 | An output already exists, or couldn't be written. |
 | 4 | The library kept crashing, misread the maps or gave a wrong answer. |
-| 101 | The library crashed while the maps were first loaded, before anything was written. An internal error ends this way too. |
+| 101 | The library crashed while the maps were first loaded or as it shut down, or the process that restarts it was killed. An internal error ends this way too. |
 
 If a run stops partway with 2, 3 or 4, each stream holds the first records of the input, whole and rightly rewritten. Some streams may have got further than others. A stream can only end in part of a record if the input does, the command is killed or loses power, or the disk refuses both a write and cutting it off again.
 
@@ -47,13 +47,13 @@ NOTES.md lists the user fields and the smaller rules.
 **Checked on every call.** Nothing is proved about the Python. The command reads the map files itself as well, and checks the library's ranges and each of its answers against them. A wrong one is never used. It's proved that:
 - An answer passes exactly when it follows the table above.
 - Only one answer passes for an ID, so a restarted library can't give a different one.
-- No two IDs are mapped to the same ID, and none to the unset ID.
+- No two IDs that ranges cover are mapped to the same ID, and none to the unset ID. A range may map one to 65534, though (see NOTES.md).
 
 **Proved.** If the command accepts its options and exits with 0 or 1, each viewer's file has been given the whole input, with every record once and in order, and with nothing changed but the user fields, which follow the table above for that viewer's map. That holds however the input arrives. src/expected.stet defines that text, and src/syntax.stet defines a user field. It's also proved that:
 - There's a viewer for each NAMESPACE.map that the folder lists, and it has just the ranges in that file.
 - The command's own reading accepts a map exactly when it has nothing but ranges, comments and blank lines, and no two ranges overlap on either side. No output is created until every map has been accepted.
 - A field's ID is the number that its digits spell, and the library is asked about every such ID.
-- A word such as `uid=7` is always rewritten unless it's inside a double-quoted value, and a word with any other name never is. For `id`, the proof only shows that the code follows the list of record types in src/syntax.stet.
+- A word such as `uid=7` is always rewritten unless it's inside a double-quoted value, and a word with any other name never is. For `id`, the proof only shows that the code follows the list of record types in src/syntax.stet. That their names and numbers agree is only tested.
 - No record is split in two or merged with another.
 - No file is removed, except those that the run has just created, when it can't create the rest.
 - If the run stops early with an error, and isn't killed and doesn't panic, each file has been given the first of its records, whole and right. If a write itself fails, the command asks for the file to be cut back to just those.
@@ -63,6 +63,7 @@ The proofs stop at the calls that read and write files. They take it that the in
 **Only tested:**
 - That the library accepts valid maps and gives answers that pass, so that a good run does succeed. test/maps.py has it read generated map files.
 - Carrying on after a crash. test/crash.sh kills the real library between calls and during one, after changing and deleting the map files. test/faults.sh gives it bugs that crash it or make it wrong.
+- That a map which isn't a regular file, or a FILE that's a folder, is refused before anything is created.
 - Which exit code and message each problem gets, including 1 as against 0.
 - That a record is written as soon as it arrives, and that the files survive a power cut after exit code 0.
 - That a viewer's files are named NAMESPACE.map and NAMESPACE.log, since the claims use the code's own two functions for those names.

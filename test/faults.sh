@@ -86,3 +86,16 @@ def load_folder(folder, sound=load_folder):
     return maps
 END
 test ! -e out
+
+# It crashes as it starts, and then as it shuts down.
+run_with_bug 2 <<'END'
+os._exit(9)
+END
+expect_error "can't start"
+test ! -e out
+
+run_with_bug 101 <<'END'
+import atexit
+atexit.register(os._exit, 9)
+END
+diff -r expected out
