@@ -1,7 +1,8 @@
 """Loads the ID maps of user namespaces, and translates IDs through them.
 
-A map file has one range on each line, as three numbers: INSIDE OUTSIDE COUNT. Blank lines, and
-anything after a #, are ignored. A folder has one file for each namespace, named NAMESPACE.map.
+A map file has one range on each line, as three numbers. Blank lines, and anything after a #, are
+ignored. A folder has one file for each namespace, named NAMESPACE.map or NAMESPACE.uid_map. The
+first has lines of INSIDE OUTSIDE COUNT, and the second has the kernel's CONTAINER HOST COUNT.
 """
 
 import bisect
@@ -12,7 +13,6 @@ import stat
 
 UNSET_ID = 4294967295
 OVERFLOW_ID = 65534
-MAP_SUFFIX = ".map"
 
 Range = collections.namedtuple("Range", "inside outside count")
 
@@ -26,15 +26,38 @@ class MapError(Exception):
     """A map can't be read, or isn't valid."""
 
 
-class IdMap:
-    """One namespace's ranges. It never changes, so threads can share it."""
+class Layout(collections.namedtuple("Layout", "inside outside is_swapped")):
+    """What a kind of file calls the two sides of a range, and whether the outside comes first."""
 
-    def __init__(self, ranges):
+    def reorder(self, first, second, count):
+        """Turns a line's columns into a Range's fields, or the other way round."""
+        return (second, first, count) if self.is_swapped else (first, second, count)
+
+    def heading(self):
+        return " ".join(self.reorder(self.inside, self.outside, "count")).upper()
+
+    def quote(self, range):
+        return "%d %d %d" % self.reorder(*range)
+
+
+PLAIN = Layout(inside="inside", outside="outside", is_swapped=False)
+
+# Records hold the host's IDs, so those are the ones to look up.
+KERNEL = Layout(inside="host", outside="container", is_swapped=True)
+
+LAYOUTS = {".map": PLAIN, ".uid_map": KERNEL}
+
+
+class IdMap:
+    """One map's ranges. It never changes, so threads can share it."""
+
+    def __init__(self, ranges, layout=PLAIN):
+        """`layout` only affects how a refusal is worded."""
         self.ranges = tuple(sorted(ranges))
         for each in self.ranges:
-            _check_bounds(each)
-        _check_no_overlap(self.ranges, "inside")
-        _check_no_overlap(self.ranges, "outside")
+            _check_bounds(each, layout)
+        _check_no_overlap(self.ranges, "inside", layout)
+        _check_no_overlap(self.ranges, "outside", layout)
         self._starts = [each.inside for each in self.ranges]
 
     def translate(self, id):
@@ -49,7 +72,7 @@ class IdMap:
         return Translation(OVERFLOW_ID, None)
 
 
-def parse_map(contents):
+def parse_map(contents, layout=PLAIN):
     """Returns the IdMap that the bytes of a map file describe."""
     ranges = []
     for line_number, line in enumerate(contents.splitlines(), 1):
@@ -57,19 +80,19 @@ def parse_map(contents):
         if not numbers:
             continue
         if len(numbers) != 3 or not all(numbers):
-            raise MapError("line %d: expected three 32-bit numbers, INSIDE OUTSIDE COUNT" % line_number)
-        ranges.append(Range(*(int(number.group(1)) for number in numbers)))
-    return IdMap(ranges)
+            raise MapError("line %d: expected three 32-bit numbers, %s" % (line_number, layout.heading()))
+        ranges.append(Range(*layout.reorder(*(int(number.group(1)) for number in numbers))))
+    return IdMap(ranges, layout)
 
 
-def load_map(path):
+def load_map(path, layout):
     name = _printable(os.path.basename(path))
     try:
         # Opening a pipe, or reading a device, may never end.
         if not stat.S_ISREG(os.stat(path).st_mode):
             raise MapError("it isn't a regular file")
         with open(path, "rb") as file:
-            return parse_map(file.read())
+            return parse_map(file.read(), layout)
     except OSError as error:
         raise MapError("%s: %s" % (name, error.strerror)) from error
     except MapError as error:
@@ -83,31 +106,46 @@ def load_folder(folder):
     except OSError as error:
         raise MapError(error.strerror) from error
 
+    names = [(namespace, suffix) for namespace, suffix in map(os.path.splitext, file_names) if suffix in LAYOUTS]
+    _check_one_user_map(names)
+
     maps = {}
-    for file_name in file_names:
-        namespace, suffix = os.path.splitext(file_name)
-        if suffix != MAP_SUFFIX:
-            continue
+    for namespace, suffix in names:
+        file_name = namespace + suffix
         if _printable(file_name) != file_name:
             raise MapError("%s: the file's name isn't UTF-8" % _printable(file_name))
-        maps[namespace] = load_map(os.path.join(folder, file_name))
+        maps[namespace] = load_map(os.path.join(folder, file_name), LAYOUTS[suffix])
     return maps
 
 
-def _check_bounds(range):
+def _check_one_user_map(names):
+    suffixes = collections.defaultdict(set)
+    for namespace, suffix in names:
+        suffixes[namespace].add(suffix)
+
+    faults = []
+    for namespace, found in suffixes.items():
+        if found >= {".map", ".uid_map"}:
+            faults.append("{0}.map and {0}.uid_map: a viewer can only have one user map".format(namespace))
+    if faults:
+        raise MapError(_printable("; ".join(faults)))
+
+
+def _check_bounds(range, layout):
     if range.count < 1:
-        raise MapError("the range %d %d %d is empty" % range)
+        raise MapError("the range %s is empty" % layout.quote(range))
     # No range may include the unset ID, or a real user could be shown as nobody having logged in.
     for start in (range.inside, range.outside):
         if start < 0 or start + range.count > UNSET_ID:
-            raise MapError("the range %d %d %d isn't within 0 to %d" % (*range, UNSET_ID - 1))
+            raise MapError("the range %s isn't within 0 to %d" % (layout.quote(range), UNSET_ID - 1))
 
 
-def _check_no_overlap(ranges, side):
+def _check_no_overlap(ranges, side, layout):
     in_order = sorted(ranges, key=lambda each: getattr(each, side))
     for first, second in zip(in_order, in_order[1:]):
         if getattr(first, side) + first.count > getattr(second, side):
-            raise MapError("the ranges %d %d %d and %d %d %d overlap in their %s IDs" % (*first, *second, side))
+            both = "%s and %s" % (layout.quote(first), layout.quote(second))
+            raise MapError("the ranges %s overlap in their %s IDs" % (both, getattr(layout, side)))
 
 
 def _printable(file_name):

@@ -11,7 +11,7 @@ import ./viewers { LibraryFault, Viewers }
 
 // Rewrites the user IDs in audit records for each viewer namespace.
 data Options {
-  maps: cli.File,   // the folder that has a NAMESPACE.map for each viewer
+  maps: cli.File,   // the folder that has each viewer's NAMESPACE.uid_map or NAMESPACE.map
   out: cli.File,    // the folder in which to create each NAMESPACE.log
   file: cli.File?,  // the records, or else standard input
 }

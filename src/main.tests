@@ -54,6 +54,25 @@ test "overlapping ranges are refused before anything is written" with scenarios 
   })
 }
 
+test "a namespace with both user maps is refused before anything is written" with scenarios {
+  with_tool(() => {
+    expect run_command("--maps testdata/two_user_maps --out out in") == failure(
+      2,
+      "testdata/two_user_maps: web.map and web.uid_map: a viewer can only have one user map",
+    )
+    expect read_file("out/web.log") is none
+  })
+}
+
+test "the kernel's uid_map shows the host's users as the container's" with scenarios {
+  with_tool(() => {
+    input = "type=SYSCALL uid=100000 euid=165535 suid=165536 fsuid=0\n"
+    expect run_command("--maps testdata/users_only --out out", input: input) == CommandResult {}
+    expect read_file("out/db.log")
+      == "type=SYSCALL uid=0 euid=65535 suid=65534 orig_suid=165536 fsuid=65534 orig_fsuid=0\n"
+  })
+}
+
 test "missing input is reported before anything is written" with scenarios {
   with_tool(() => {
     expect run_command("{command} x") == failure(2, "\"x\": no such file or folder")

@@ -1,6 +1,11 @@
 // Stet's own reading of a map file, which the library's has to agree with.
 import ./ids { IdMap, Range }
 
+pub table Format | suffix: Str {
+  map            | ".map"
+  uid_map        | ".uid_map"
+}
+
 spec fn lines_in(contents: [u8]) -> List<List<u8>> {
   contents.split_where(byte => byte is '\n' | '\r')
 }
@@ -10,60 +15,69 @@ spec fn words_on(line: [u8]) -> List<List<u8>> {
   line.cut('#').0.split_where(byte => byte is ' ' | '\t' | 11 | 12).filter(word => word.size > 0)
 }
 
-// A range is INSIDE OUTSIDE COUNT. It isn't empty, and stops short of the unset ID on both sides.
-spec fn range_on(line: [u8]) -> Range? {
+// A range is INSIDE OUTSIDE COUNT in a .map. The kernel writes CONTAINER HOST COUNT, where the
+// host's IDs are the ones to look up. It isn't empty, and stops short of the unset ID on both
+// sides.
+spec fn range_on(line: [u8], format: Format) -> Range? {
   words = words_on(line)
   if words.size != 3 { return none }
-  inside = try ids.number_in(words[0])
-  outside = try ids.number_in(words[1])
+  inside = try ids.number_in(words[if format is :map { 0 } else { 1 }])
+  outside = try ids.number_in(words[if format is :map { 1 } else { 0 }])
   count = try ids.number_in(words[2])
   if count == 0 or inside + count > 4_294_967_295 or outside + count > 4_294_967_295 { return none }
   Range { inside, outside, count }
 }
 
-pub spec fn listed_ranges(contents: [u8]) -> List<Range> {
-  lines_in(contents).filter_map(line => range_on(line))
+pub spec fn listed_ranges(contents: [u8], format: Format) -> List<Range> {
+  lines_in(contents).filter_map(line => range_on(line, format))
 }
 
-spec fn is_well_formed(contents: [u8]) -> Bool {
-  every line in lines_in(contents) { words_on(line).size == 0 or range_on(line) is not none }
+spec fn is_well_formed(contents: [u8], format: Format) -> Bool {
+  every line in lines_in(contents) {
+    words_on(line).size == 0 or range_on(line, format) is not none
+  }
 }
 
 // Whether `contents` is a valid map file, and has just these ranges.
-pub spec fn describes(contents: [u8], ranges: [Range]) -> Bool {
-  is_valid(contents) and is_permutation(ranges, listed_ranges(contents))
+pub spec fn describes(contents: [u8], format: Format, ranges: [Range]) -> Bool {
+  is_valid(contents, format) and is_permutation(ranges, listed_ranges(contents, format))
 }
 
-pub spec fn is_valid(contents: [u8]) -> Bool {
-  is_well_formed(contents) and ids.has_no_overlap(listed_ranges(contents))
+pub spec fn is_valid(contents: [u8], format: Format) -> Bool {
+  is_well_formed(contents, format) and ids.has_no_overlap(listed_ranges(contents, format))
 }
 
-pub fn parse(contents: [u8]) -> IdMap? {
-  claim (result is not none) == is_valid(contents)
-  claim if result is some(map) { describes(contents, map.ranges) }
+pub fn parse(contents: [u8], format: Format) -> IdMap? {
+  claim (result is not none) == is_valid(contents, format)
+  claim if result is some(map) { describes(contents, format, map.ranges) }
 
-  ranges = try parse_ranges(contents)
+  ranges = try parse_ranges(contents, format)
   IdMap.of(ranges.sorted_by(range => range.inside))
 }
 
-fn parse_ranges(contents: [u8]) -> List<Range>? {
-  claim (result is not none) == is_well_formed(contents)
-  claim if result is some(ranges) { ranges == listed_ranges(contents) }
+fn parse_ranges(contents: [u8], format: Format) -> List<Range>? {
+  claim (result is not none) == is_well_formed(contents, format)
+  claim if result is some(ranges) { ranges == listed_ranges(contents, format) }
 
   var ranges = List<Range>()
   for line in contents.split_where(byte => byte is '\n' | '\r') {
-    if not split_words(line).is_empty() { ranges.push(try parse_range(line)) }
+    if not split_words(line).is_empty() { ranges.push(try parse_range(line, format)) }
   }
 
   ranges
 }
 
-fn parse_range(line: [u8]) -> Range? {
-  claim result == range_on(line)
+fn parse_range(line: [u8], format: Format) -> Range? {
+  claim result == range_on(line, format)
 
   [first, second, third] = split_words(line) else return none
-  inside = try ids.parse_number(first)
-  outside = try ids.parse_number(second)
+  (inside_word, outside_word) = match format {
+    :map => (first, second)
+    :uid_map => (second, first)
+  }
+
+  inside = try ids.parse_number(inside_word)
+  outside = try ids.parse_number(outside_word)
   count = try ids.parse_number(third)
   if count == 0 or count > ids.unset_id - max(inside, outside) { return none }
   Range { inside, outside, count }
@@ -78,12 +92,33 @@ fn split_words(line: [u8]) -> List<[u8]> {
     .filter(word => not word.is_empty())
 }
 
-// A folder has a file named NAMESPACE.map for each viewer. Dots alone aren't a name.
-pub fn namespace_of(file_name: Str) -> Str? {
-  claim if result is some(namespace) { file_name.bytes == namespace.bytes + ".map".bytes }
-  claim (result is not none)
-    == (file_name.ends_with(".map") and any i in 0..file_name.size - 4 { file_name[i] != '.' })
+// A map file's name, in its two parts.
+pub data MapName { namespace: Text, format: Format }
 
-  namespace = try file_name.strip_suffix(".map")
-  if namespace.bytes.all(byte => byte == '.') { none } else { namespace }
+pub fn MapName.of(file_name: Str) -> MapName? {
+  claim if result is some(name) {
+    file_name.bytes == name.namespace.bytes + name.format.suffix.bytes
+  }
+
+  claim (result is not none) == (is_named(file_name, ".map") or is_named(file_name, ".uid_map"))
+
+  format = try Format.all.first_where(each => file_name.ends_with(each.suffix))
+  namespace = try file_name.strip_suffix(format.suffix)
+  if namespace.bytes.all(byte => byte == '.') { none } else { MapName { namespace, format } }
+}
+
+// Whether the name is a namespace and then `suffix`. Dots alone aren't a namespace.
+spec fn is_named(file_name: Str, suffix: Str) -> Bool {
+  file_name.ends_with(suffix) and any i in 0..file_name.size - suffix.size { file_name[i] != '.' }
+}
+
+pub fn MapName.file_name(self) -> Text { "{@namespace}{@format.suffix}" }
+
+// Whether each namespace among a folder's maps has just one user map.
+pub fn have_one_user_map(names: [MapName]) -> Bool {
+  listed = Set.of(names)
+  names.all(name => match name.format {
+    :map => not listed.has(MapName { ..name, format: :uid_map })
+    :uid_map => true
+  })
 }

@@ -6,7 +6,7 @@ import reopen
 import tasks
 import ./ids { Id, IdMap, View }
 import ./library { BadMap, Library, MapFile, Namespaces }
-import ./map_files
+import ./map_files { MapName }
 
 pub type Viewer { pub readonly name: Text, pub readonly map: IdMap }
 pub type Viewers { pub readonly all: List<Viewer>, namespaces: Namespaces }
@@ -21,7 +21,7 @@ pub fn Viewers.load(folder: Path) -> Viewers {
 
   all = read_viewers(folder)
   if all.is_empty() {
-    fail BadMap { message: "there's no file named NAMESPACE.map" }
+    fail BadMap { message: "there's no file named NAMESPACE.map or NAMESPACE.uid_map" }
   }
 
   // After a crash, this call is repeated with the same arguments. It's given the ranges and not the
@@ -32,16 +32,20 @@ pub fn Viewers.load(folder: Path) -> Viewers {
 
 // There's a viewer for each map file in the folder, and it has just the ranges in that file.
 pub spec fn are_viewers_of(folder: Path, all: [Viewer]) -> Bool {
-  are_namespaces_in(folder, all.map(viewer => viewer.name)) and every viewer in all {
-    any io.read(path, _) returned contents {
-      path == map_path(folder, viewer.name) and map_files.describes(contents, viewer.map.ranges)
-    }
+  any io.list_names(listed) returned file_names {
+    listed == folder and have_maps(folder, file_names.filter_map(name => MapName.of(name)), all)
   }
 }
 
-spec fn are_namespaces_in(folder: Path, names: [Text]) -> Bool {
-  any io.list_names(listed) returned file_names {
-    listed == folder and names == file_names.filter_map(name => map_files.namespace_of(name))
+spec fn have_maps(folder: Path, names: [MapName], all: [Viewer]) -> Bool {
+  all.size == names.size and every at, viewer in all {
+    viewer.name == names[at].namespace and was_read(folder, names[at], viewer.map)
+  }
+}
+
+spec fn was_read(folder: Path, name: MapName, map: IdMap) -> Bool {
+  any io.read(path, _) returned contents {
+    path == map_path(folder, name) and map_files.describes(contents, name.format, map.ranges)
   }
 }
 
@@ -59,32 +63,30 @@ fn read_and_compare(folder: Path) -> List<Viewer> {
   claim if succeeds { are_viewers_of(folder, result) }
 
   loaded = Library.read_maps(grants.readable(folder))
-  names = list_namespaces(folder)
-  if loaded.map(file => file.namespace) != names {
+  names = io.list_names(folder).filter_map(name => MapName.of(name))
+  if not map_files.have_one_user_map(names) {
+    fail LibraryFault { message: "it accepted a namespace without just one user map" }
+  }
+
+  if loaded.map(file => file.namespace) != names.map(name => name.namespace) {
     fail LibraryFault { message: "it didn't load the map files that the folder has" }
   }
 
   var all = List<Viewer>()
   for at, name in names {
-    map = map_files.parse(io.read(map_path(folder, name)))
-      else fail LibraryFault { message: "it accepted an invalid map for {name}" }
+    map = map_files.parse(io.read(map_path(folder, name)), name.format)
+      else fail LibraryFault { message: "it accepted an invalid map for {name.namespace}" }
     if loaded[at].ranges != map.ranges {
-      fail LibraryFault { message: "it misread the map for {name}" }
+      fail LibraryFault { message: "it misread the map for {name.namespace}" }
     }
 
-    all.push(Viewer { name, map })
+    all.push(Viewer { name: name.namespace, map })
   }
 
   all
 }
 
-fn list_namespaces(folder: Path) -> List<Text> {
-  claim if succeeds { are_namespaces_in(folder, result) }
-
-  io.list_names(folder).filter_map(name => map_files.namespace_of(name))
-}
-
-fn map_path(folder: Path, name: Str) -> Path { "{folder}/{name}.map" }
+fn map_path(folder: Path, name: MapName) -> Path { "{folder}/{name.file_name()}" }
 
 fn Viewer.map_file(self) -> MapFile { MapFile { namespace: @name, ranges: @map.ranges } }
 

@@ -64,6 +64,14 @@ test "a library that drops or adds a viewer is caught" {
   }
 }
 
+test "two user maps are refused even if the library lets them through" {
+  Fs.files["testdata/maps/web.uid_map"] = []
+  always_read_web_as([system_users, people])
+  expect load_samples() fails LibraryFault {
+    message: "it accepted a namespace without just one user map",
+  }
+}
+
 test "a map that's replaced between the two readings is read again" {
   Library.read_maps.answer_next([db_map, MapFile { namespace: "web", ranges: [people] }])
   expect load_samples().all[1].map.ranges == [system_users, people]

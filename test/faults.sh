@@ -68,7 +68,7 @@ diff -r expected out
 # It reads a map's first two columns the wrong way round.
 run_with_bug 4 <<'END'
 sound = parse_map
-parse_map = lambda contents: IdMap(Range(b, a, count) for a, b, count in sound(contents).ranges)
+parse_map = lambda *given: IdMap(Range(b, a, count) for a, b, count in sound(*given).ranges)
 END
 expect_error 'it misread the map for db'
 test ! -e out

@@ -11,7 +11,7 @@ import unittest
 sys.dont_write_bytecode = True
 sys.path.insert(0, str(pathlib.Path(__file__).resolve().parent.parent / "python"))
 
-from idmap import IdMap, MapError, Range, load_folder, parse_map
+from idmap import KERNEL, PLAIN, IdMap, MapError, Range, load_folder, parse_map
 
 
 class Translating(unittest.TestCase):
@@ -42,9 +42,9 @@ class Translating(unittest.TestCase):
 
 
 class Loading(unittest.TestCase):
-    def assert_refused(self, contents, message):
+    def assert_refused(self, contents, message, layout=PLAIN):
         with self.assertRaises(MapError) as caught:
-            parse_map(contents)
+            parse_map(contents, layout)
         self.assertEqual(str(caught.exception), message)
 
     def test_padding_comments_and_blank_lines(self):
@@ -63,6 +63,20 @@ class Loading(unittest.TestCase):
     def test_malformed_lines(self):
         for line in [b"1 2", b"1 2 3 4", b"-1 2 3", b"+1 2 3", b"1_0 2 3", b"1 2 \xff", b"1 2 " + b"9" * 5000]:
             self.assert_refused(b"\n" + line, "line 2: expected three 32-bit numbers, INSIDE OUTSIDE COUNT")
+
+    def test_the_kernels_lines_have_the_host_second(self):
+        id_map = parse_map(b"         0     100000      65536\n", KERNEL)
+        self.assertEqual(id_map.ranges, (Range(100000, 0, 65536),))
+
+    def test_the_kernels_lines_are_quoted_in_its_order_and_words(self):
+        for contents, message in [
+            (b"0 100 10\n50 109 5", "the ranges 0 100 10 and 50 109 5 overlap in their host IDs"),
+            (b"0 100 10\n9 200 5", "the ranges 0 100 10 and 9 200 5 overlap in their container IDs"),
+            (b"1 2 0", "the range 1 2 0 is empty"),
+            (b"0 4294967294 2", "the range 0 4294967294 2 isn't within 0 to 4294967294"),
+            (b"1 2", "line 1: expected three 32-bit numbers, CONTAINER HOST COUNT"),
+        ]:
+            self.assert_refused(contents, message, KERNEL)
 
     def test_folders(self):
         with tempfile.TemporaryDirectory(dir=".") as folder:

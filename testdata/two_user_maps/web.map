@@ -1,0 +1,1 @@
+100000 0 65536
