@@ -1,8 +1,9 @@
 """Loads the ID maps of user namespaces, and translates IDs through them.
 
 A map file has one range on each line, as three numbers. Blank lines, and anything after a #, are
-ignored. A folder has one file for each namespace, named NAMESPACE.map or NAMESPACE.uid_map. The
-first has lines of INSIDE OUTSIDE COUNT, and the second has the kernel's CONTAINER HOST COUNT.
+ignored. A folder has one user map for each namespace, named NAMESPACE.map or NAMESPACE.uid_map, and
+may have a group map, NAMESPACE.gid_map. A .map has lines of INSIDE OUTSIDE COUNT, and the other
+two have the kernel's CONTAINER HOST COUNT.
 """
 
 import bisect
@@ -18,6 +19,9 @@ Range = collections.namedtuple("Range", "inside outside count")
 
 # `range` is the range that covers the ID that was asked about, or None if there's none.
 Translation = collections.namedtuple("Translation", "id range")
+
+# A namespace's IdMaps. `groups` is None if it has no group map.
+Maps = collections.namedtuple("Maps", "users groups")
 
 _NUMBER = re.compile(rb"0*([0-9]{1,10})")
 
@@ -45,7 +49,7 @@ PLAIN = Layout(inside="inside", outside="outside", is_swapped=False)
 # Records hold the host's IDs, so those are the ones to look up.
 KERNEL = Layout(inside="host", outside="container", is_swapped=True)
 
-LAYOUTS = {".map": PLAIN, ".uid_map": KERNEL}
+LAYOUTS = {".map": PLAIN, ".uid_map": KERNEL, ".gid_map": KERNEL}
 
 
 class IdMap:
@@ -100,7 +104,7 @@ def load_map(path, layout):
 
 
 def load_folder(folder):
-    """Returns each namespace's IdMap, by name and in order of name. One bad map fails them all."""
+    """Returns each namespace's Maps by name, in order of the user maps' file names. One bad map fails them all."""
     try:
         file_names = sorted(os.listdir(folder))
     except OSError as error:
@@ -109,13 +113,14 @@ def load_folder(folder):
     names = [(namespace, suffix) for namespace, suffix in map(os.path.splitext, file_names) if suffix in LAYOUTS]
     _check_one_user_map(names)
 
-    maps = {}
+    users, groups = {}, {}
     for namespace, suffix in names:
         file_name = namespace + suffix
         if _printable(file_name) != file_name:
             raise MapError("%s: the file's name isn't UTF-8" % _printable(file_name))
+        maps = groups if suffix == ".gid_map" else users
         maps[namespace] = load_map(os.path.join(folder, file_name), LAYOUTS[suffix])
-    return maps
+    return {namespace: Maps(id_map, groups.get(namespace)) for namespace, id_map in users.items()}
 
 
 def _check_one_user_map(names):
@@ -127,6 +132,8 @@ def _check_one_user_map(names):
     for namespace, found in suffixes.items():
         if found >= {".map", ".uid_map"}:
             faults.append("{0}.map and {0}.uid_map: a viewer can only have one user map".format(namespace))
+        elif found == {".gid_map"}:
+            faults.append("{0}.gid_map: there's no {0}.uid_map or {0}.map beside it".format(namespace))
     if faults:
         raise MapError(_printable("; ".join(faults)))
 

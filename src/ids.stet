@@ -1,6 +1,7 @@
-// User IDs and the maps that translate them.
+// User and group IDs, and the maps that translate them.
 
 pub type Id = u32
+pub type IdKind = user | group
 
 // The login ID of a process that nobody has logged in to.
 pub const unset_id: Id = 4_294_967_295
@@ -133,6 +134,9 @@ fn IdMap.range_covering(self, id: Id) -> Range? {
   nearest = try @ranges.get(after - 1)
   if nearest.covers(id) { nearest } else { none }
 }
+
+// One viewer's maps.
+pub data Maps { users: IdMap, groups: IdMap? }
 
 // An ID has just one right view, so a library that's been restarted can't pass off another.
 pub proof fn has_one_view(map: IdMap, id: Id, first: View, second: View) {

@@ -2,32 +2,39 @@
 from __future__ import annotations
 
 import idmap
-from stet import BadMap, MapFile, Range, View
+from stet import BadMap, IdKind, Namespace, Range, View
 
 
-def read_maps(folder: str) -> list[MapFile]:
+def read_maps(folder: str) -> list[Namespace]:
     try:
-        maps = idmap.load_folder(folder)
+        loaded = idmap.load_folder(folder)
     except idmap.MapError as error:
         raise BadMap(str(error)) from error
-    return [MapFile(name, [Range(*each) for each in id_map.ranges]) for name, id_map in maps.items()]
+    return [Namespace(name, to_ranges(maps.users), to_ranges(maps.groups)) for name, maps in loaded.items()]
 
 
 class Namespaces:
-    def __init__(self, maps: dict[str, idmap.IdMap]):
+    def __init__(self, maps: dict[str, idmap.Maps]):
         self._maps = maps
 
     @staticmethod
-    def load(maps: list[MapFile]) -> Namespaces:
-        return Namespaces({file.namespace: to_id_map(file) for file in maps})
+    def load(maps: list[Namespace]) -> Namespaces:
+        return Namespaces({each.name: idmap.Maps(to_id_map(each.users), to_id_map(each.groups)) for each in maps})
 
-    def translate(self, namespace: str, ids: list[int]) -> list[View]:
-        id_map = self._maps[namespace]
+    def translate(self, namespace: str, kind: IdKind, ids: list[int]) -> list[View]:
+        maps = self._maps[namespace]
+        id_map = maps.users if kind == IdKind.user else maps.groups
         return [to_view(id_map.translate(id)) for id in ids]
 
 
-def to_id_map(file: MapFile) -> idmap.IdMap:
-    return idmap.IdMap(idmap.Range(each.inside, each.outside, each.count) for each in file.ranges)
+def to_ranges(id_map: idmap.IdMap | None) -> list[Range] | None:
+    return None if id_map is None else [Range(*each) for each in id_map.ranges]
+
+
+def to_id_map(ranges: list[Range] | None) -> idmap.IdMap | None:
+    if ranges is None:
+        return None
+    return idmap.IdMap(idmap.Range(each.inside, each.outside, each.count) for each in ranges)
 
 
 def to_view(translation: idmap.Translation) -> View:

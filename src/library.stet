@@ -1,21 +1,21 @@
 // The Python library, python/idmap.py. library.py answers the port.
 import grants
-import ./ids { Id, Range, View }
+import ./ids { Id, IdKind, Range, View }
 
-// A namespace's ranges, in order of their inside IDs.
-pub data MapFile { namespace: Text, ranges: List<Range> }
+// A namespace's ranges, in order of their inside IDs. It needn't have a group map.
+pub data Namespace { name: Text, users: List<Range>, groups: List<Range>? = none }
 
 pub data BadMap { message: Text }
 
-// Every namespace's map, held by Python.
+// Every namespace's maps, held by Python.
 pub foreign type Namespaces
 
 pub port Library {
-  read_maps(folder: grants.Readable) readonly -> List<MapFile> fails BadMap
+  read_maps(folder: grants.Readable) readonly -> List<Namespace> fails BadMap
 
-  Namespaces.load(maps: [MapFile]) -> Namespaces
+  Namespaces.load(maps: [Namespace]) -> Namespaces
 
-  Namespaces.translate(self, namespace: Str, ids: [Id]) readonly -> List<View>
+  Namespaces.translate(self, namespace: Str, kind: IdKind, ids: [Id]) readonly -> List<View>
     guarded claim result.size == ids.size
     guarded claim every i, view in result {
       if view is :mapped(shown, range) { range.maps(ids[i], shown) }

@@ -2,7 +2,7 @@
 import sim
 import server/scenarios { CommandResult, becomes_true, read_file, run_command, start_command }
 import ./ids { Range, View }
-import ./library { Library, MapFile }
+import ./library { Library, Namespace }
 
 const sample = "type=SYSCALL auid=4294967295 uid=1000 euid=0\ntype=PATH ouid=1010 ogid=0\n"
 
@@ -59,6 +59,27 @@ test "a namespace with both user maps is refused before anything is written" wit
     expect run_command("--maps testdata/two_user_maps --out out in") == failure(
       2,
       "testdata/two_user_maps: web.map and web.uid_map: a viewer can only have one user map",
+    )
+    expect read_file("out/web.log") is none
+  })
+}
+
+test "a group map with no user map is refused before anything is written" with scenarios {
+  with_tool(() => {
+    expect run_command("--maps testdata/no_user_map --out out in") == failure(
+      2,
+      "testdata/no_user_map: web.gid_map: there's no web.uid_map or web.map beside it",
+    )
+    expect read_file("out/db.log") is none and read_file("out/web.log") is none
+  })
+}
+
+test "overlapping groups are refused, and quoted as the file has them" with scenarios {
+  with_tool(() => {
+    expect run_command("--maps testdata/overlapping_groups --out out in") == failure(
+      2,
+      "testdata/overlapping_groups: web.gid_map: the ranges 0 100000 1000 and 1000 100999 10"
+        + " overlap in their host IDs",
     )
     expect read_file("out/web.log") is none
   })
@@ -230,7 +251,7 @@ test "an invalid map that the library lets through is refused before anything is
   with_tool(() => {
     scenarios.write_file("maps/db.map", "1000 0 1\n1000 0 1\n")
     for _ in 0..3 {
-      Library.read_maps.answer_next([MapFile { namespace: "db", ranges: [admin, admin] }])
+      Library.read_maps.answer_next([Namespace { name: "db", users: [admin, admin] }])
     }
 
     expect run_command("--maps maps --out out in")
@@ -420,12 +441,12 @@ fn Word.seen_by(self, shown: Map<Int, Int>) -> Text {
 
 // The library can't see the simulated disk, so it's told the ranges. test/maps.py has it read them.
 fn install_maps(maps: Maps) {
-  var loaded = List<MapFile>()
+  var loaded = List<Namespace>()
   for at, proposals in maps {
     (ranges, _) = model_of_map(proposals)
     lines = ranges.map(range => "{range.inside} {range.outside} {range.count}\n")
     scenarios.write_file("maps/v{at}.map", lines.join(""))
-    loaded.push(MapFile { namespace: "v{at}", ranges: ranges.sorted_by(range => range.inside) })
+    loaded.push(Namespace { name: "v{at}", users: ranges.sorted_by(range => range.inside) })
   }
 
   Library.read_maps.answer_next(loaded)

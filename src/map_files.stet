@@ -4,6 +4,7 @@ import ./ids { IdMap, Range }
 pub table Format | suffix: Str {
   map            | ".map"
   uid_map        | ".uid_map"
+  gid_map        | ".gid_map"
 }
 
 spec fn lines_in(contents: [u8]) -> List<List<u8>> {
@@ -73,7 +74,7 @@ fn parse_range(line: [u8], format: Format) -> Range? {
   [first, second, third] = split_words(line) else return none
   (inside_word, outside_word) = match format {
     :map => (first, second)
-    :uid_map => (second, first)
+    :uid_map | :gid_map => (second, first)
   }
 
   inside = try ids.parse_number(inside_word)
@@ -100,7 +101,10 @@ pub fn MapName.of(file_name: Str) -> MapName? {
     file_name.bytes == name.namespace.bytes + name.format.suffix.bytes
   }
 
-  claim (result is not none) == (is_named(file_name, ".map") or is_named(file_name, ".uid_map"))
+  claim (result is not none)
+    == (is_named(file_name, ".map")
+      or is_named(file_name, ".uid_map")
+      or is_named(file_name, ".gid_map"))
 
   format = try Format.all.first_where(each => file_name.ends_with(each.suffix))
   namespace = try file_name.strip_suffix(format.suffix)
@@ -114,11 +118,16 @@ spec fn is_named(file_name: Str, suffix: Str) -> Bool {
 
 pub fn MapName.file_name(self) -> Text { "{@namespace}{@format.suffix}" }
 
+// The group map that may be beside this one.
+pub fn MapName.group_map(self) -> MapName { MapName { ..self, format: :gid_map } }
+
 // Whether each namespace among a folder's maps has just one user map.
 pub fn have_one_user_map(names: [MapName]) -> Bool {
   listed = Set.of(names)
   names.all(name => match name.format {
     :map => not listed.has(MapName { ..name, format: :uid_map })
     :uid_map => true
+    :gid_map => listed.has(MapName { ..name, format: :map })
+      or listed.has(MapName { ..name, format: :uid_map })
   })
 }

@@ -24,8 +24,10 @@ test "ranges can't overlap or be repeated" {
 }
 
 test "the kernel's lines have the host's IDs second" {
-  expect ranges_in("         0     100000      65536\n     70000       1000          1\n", :uid_map)
-    == [(1000, 70_000, 1), (100_000, 0, 65_536)]
+  expect ranges_in(
+    "         0     100000      65536\n     70000       1000          1\n",
+    each(Format.uid_map, :gid_map),
+  ) == [(1000, 70_000, 1), (100_000, 0, 65_536)]
 }
 
 test MapName.of {
@@ -33,11 +35,13 @@ test MapName.of {
   "db.v2.map"     => MapName { namespace: "db.v2", format: :map }
   ".a.map"        => MapName { namespace: ".a", format: :map }
   "web.uid_map"   => MapName { namespace: "web", format: :uid_map }
+  "web.gid_map"   => MapName { namespace: "web", format: :gid_map }
   "a.map.uid_map" => MapName { namespace: "a.map", format: :uid_map }
   "a.uid_map.map" => MapName { namespace: "a.uid_map", format: :map }
   ".map"          => none
   "..map"         => none
   "..uid_map"     => none
+  ".gid_map"      => none
   "uid_map"       => none
   "web.MAP"       => none
   "web.map~"      => none

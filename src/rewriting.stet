@@ -61,13 +61,13 @@ pub fn rewrite_all(take input: io.Reader, viewers: Viewers, edit streams: [Strea
 
 spec fn have_got(text: [u8], all: [Viewer], streams: [Stream]) -> Bool {
   streams.size == all.size and every at, viewer in all {
-    streams[at].written == expected.stream(text, viewer.map.ranges)
+    streams[at].written == expected.stream(text, viewer.maps.users.ranges)
   }
 }
 
 spec fn have_started(text: [u8], all: [Viewer], streams: [Stream]) -> Bool {
   streams.size == all.size and every at, viewer in all {
-    is_start_of(streams[at].written, expected.stream(text, viewer.map.ranges))
+    is_start_of(streams[at].written, expected.stream(text, viewer.maps.users.ranges))
   }
 }
 
@@ -105,7 +105,7 @@ fn write_batch(batch: Batch, viewers: Viewers, edit streams: [Stream]) {
   proved require streams.size == viewers.all.size
   claim every at, viewer in viewers.all {
     streams[at].written
-        == (old streams)[at].written + expected.stream(batch.text, viewer.map.ranges)
+        == (old streams)[at].written + expected.stream(batch.text, viewer.maps.users.ranges)
       or (fails and streams[at].written == (old streams)[at].written)
   }
 

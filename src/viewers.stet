@@ -4,11 +4,11 @@ import grants
 import io
 import reopen
 import tasks
-import ./ids { Id, IdMap, View }
-import ./library { BadMap, Library, MapFile, Namespaces }
+import ./ids { Id, IdMap, Maps, Range, View }
+import ./library { BadMap, Library, Namespace, Namespaces }
 import ./map_files { MapName }
 
-pub type Viewer { pub readonly name: Text, pub readonly map: IdMap }
+pub type Viewer { pub readonly name: Text, pub readonly maps: Maps }
 pub type Viewers { pub readonly all: List<Viewer>, namespaces: Namespaces }
 
 // A library that fails this often on one question isn't going to answer it.
@@ -26,11 +26,12 @@ pub fn Viewers.load(folder: Path) -> Viewers {
 
   // After a crash, this call is repeated with the same arguments. It's given the ranges and not the
   // folder, so that a file that has changed in the meantime can't change how a record is rewritten.
-  maps = all.map(viewer => viewer.map_file())
+  maps = all.map(viewer => viewer.namespace())
   Viewers { all, namespaces: reopen.after_crash(() => Namespaces.load(maps)) }
 }
 
-// There's a viewer for each map file in the folder, and it has just the ranges in that file.
+// There's a viewer for each user map in the folder, and it has just the ranges in that file. It has
+// a group map just if the folder has one of its name, with the ranges in that.
 pub spec fn are_viewers_of(folder: Path, all: [Viewer]) -> Bool {
   any io.list_names(listed) returned file_names {
     listed == folder and have_maps(folder, file_names.filter_map(name => MapName.of(name)), all)
@@ -38,8 +39,13 @@ pub spec fn are_viewers_of(folder: Path, all: [Viewer]) -> Bool {
 }
 
 spec fn have_maps(folder: Path, names: [MapName], all: [Viewer]) -> Bool {
-  all.size == names.size and every at, viewer in all {
-    viewer.name == names[at].namespace and was_read(folder, names[at], viewer.map)
+  user_maps = names.filter(name => name.format is not :gid_map)
+  all.size == user_maps.size and every at, viewer in all {
+    group_map = MapName { namespace: viewer.name, format: :gid_map }
+    viewer.name == user_maps[at].namespace
+      and was_read(folder, user_maps[at], viewer.maps.users)
+      and (viewer.maps.groups is not none) == names.has(group_map)
+      and if viewer.maps.groups is some(map) { was_read(folder, group_map, map) } else { true }
   }
 }
 
@@ -68,33 +74,50 @@ fn read_and_compare(folder: Path) -> List<Viewer> {
     fail LibraryFault { message: "it accepted a namespace without just one user map" }
   }
 
-  if loaded.map(file => file.namespace) != names.map(name => name.namespace) {
+  listed = Set.of(names)
+  user_maps = names.filter(name => name.format is not :gid_map)
+  if loaded.map(each => (each.name, each.groups is not none))
+      != user_maps.map(name => (name.namespace, listed.has(name.group_map()))) {
     fail LibraryFault { message: "it didn't load the map files that the folder has" }
   }
 
   var all = List<Viewer>()
-  for at, name in names {
-    map = map_files.parse(io.read(map_path(folder, name)), name.format)
-      else fail LibraryFault { message: "it accepted an invalid map for {name.namespace}" }
-    if loaded[at].ranges != map.ranges {
-      fail LibraryFault { message: "it misread the map for {name.namespace}" }
+  for at, name in user_maps {
+    var maps = Maps { users: read_again(folder, name, loaded[at].users), groups: none }
+    if loaded[at].groups is some(ranges) {
+      maps.groups = read_again(folder, name.group_map(), ranges)
     }
 
-    all.push(Viewer { name: name.namespace, map })
+    all.push(Viewer { name: name.namespace, maps })
   }
 
   all
 }
 
+fn read_again(folder: Path, name: MapName, loaded: [Range]) -> IdMap {
+  claim if succeeds { was_read(folder, name, result) }
+
+  noun = if name.format is :gid_map { "group map" } else { "map" }
+  map = map_files.parse(io.read(map_path(folder, name)), name.format)
+    else fail LibraryFault { message: "it accepted an invalid {noun} for {name.namespace}" }
+  if loaded != map.ranges {
+    fail LibraryFault { message: "it misread the {noun} for {name.namespace}" }
+  }
+
+  map
+}
+
 fn map_path(folder: Path, name: MapName) -> Path { "{folder}/{name.file_name()}" }
 
-fn Viewer.map_file(self) -> MapFile { MapFile { namespace: @name, ranges: @map.ranges } }
+fn Viewer.namespace(self) -> Namespace {
+  Namespace { name: @name, users: @maps.users.ranges, groups: @maps.groups?.ranges }
+}
 
 // Returns how `viewer`, which has to be one of `all`, sees each ID.
 pub fn Viewers.translate(self, viewer: Viewer, user_ids: [Id]) -> Map<Id, View> {
   claim if succeeds {
     every id in user_ids {
-      result.get(id) is some(view) and ids.is_right(viewer.map.ranges, id, view)
+      result.get(id) is some(view) and ids.is_right(viewer.maps.users.ranges, id, view)
     }
   }
 
@@ -102,7 +125,7 @@ pub fn Viewers.translate(self, viewer: Viewer, user_ids: [Id]) -> Map<Id, View> 
   claim if fails {
     every Viewers.ask_library(_, _, _) returned given {
       any at in 0..min(user_ids.size, given.size) {
-        not ids.is_right(viewer.map.ranges, user_ids[at], given[at])
+        not ids.is_right(viewer.maps.users.ranges, user_ids[at], given[at])
       }
     }
   }
@@ -110,7 +133,7 @@ pub fn Viewers.translate(self, viewer: Viewer, user_ids: [Id]) -> Map<Id, View> 
   answers = @ask_library(viewer.name, user_ids)
   var views = Map<Id, View>()
   for at, id in user_ids {
-    if not viewer.map.confirms(id, answers[at]) {
+    if not viewer.maps.users.confirms(id, answers[at]) {
       fail LibraryFault { message: "it gave a wrong answer for ID {id} in {viewer.name}" }
     }
 
@@ -124,7 +147,7 @@ pub fn Viewers.translate(self, viewer: Viewer, user_ids: [Id]) -> Map<Id, View> 
 // guarded claim is a panic too. A lookup changes nothing, so it's safe to repeat.
 fn Viewers.ask_library(self, name: Str, user_ids: [Id]) -> List<View> {
   for _ in 0..max_attempts {
-    return tasks.isolated(() => @namespaces.translate(name, user_ids)) catch _ { continue }
+    return tasks.isolated(() => @namespaces.translate(name, :user, user_ids)) catch _ { continue }
   }
 
   fail LibraryFault { message: "it gave no usable answer for {name} in {max_attempts} attempts" }

@@ -17,13 +17,13 @@ with Fs, Disk, FileInfo, FileControl = disk_with_samples()
 
 fn load_samples() -> Viewers { Viewers.load("testdata/maps") }
 
-const db_map = MapFile { namespace: "db", ranges: [Range { inside: 1000, outside: 0, count: 1 }] }
+const db_map = Namespace { name: "db", users: [Range { inside: 1000, outside: 0, count: 1 }] }
 const system_users = Range { inside: 0, outside: 100_000, count: 1000 }
 
 // Has the library say this for web.map, however often it's asked.
 fn always_read_web_as(ranges: [Range]) {
   for _ in 0..max_attempts {
-    Library.read_maps.answer_next([db_map, MapFile { namespace: "web", ranges }])
+    Library.read_maps.answer_next([db_map, Namespace { name: "web", users: ranges }])
   }
 }
 
@@ -72,9 +72,58 @@ test "two user maps are refused even if the library lets them through" {
   }
 }
 
+// The two maps in testdata/container.
+const web_users = Range { inside: 100_000, outside: 0, count: 65_536 }
+const web_groups = Range { inside: 200_000, outside: 0, count: 65_536 }
+
+fn load_container() -> Viewers { Viewers.load("testdata/container") }
+
+fn always_read_groups_as(take groups: List<Range>?) {
+  for _ in 0..max_attempts {
+    Library.read_maps.answer_next([Namespace { name: "web", users: [web_users], groups }])
+  }
+}
+
+test "a user map and a group map make one viewer" {
+  viewers = load_container()
+  [viewer] = viewers.all else panic("there's one viewer")
+  expect viewer.maps.users.ranges == [web_users] and viewer.maps.groups?.ranges == [web_groups]
+}
+
+test "a library that misreads a group map is caught" {
+  unswapped = Range { inside: 0, outside: 200_000, count: 65_536 }
+  always_read_groups_as([each(web_users, unswapped)])
+  expect load_container() fails LibraryFault { message: "it misread the group map for web" }
+}
+
+test "a library that drops or adds a group map is caught" {
+  if each(true, false) {
+    always_read_groups_as(none)
+  } else {
+    _ = Fs.files.swap_remove("testdata/container/web.gid_map")
+  }
+
+  expect load_container() fails LibraryFault {
+    message: "it didn't load the map files that the folder has",
+  }
+}
+
+test "overlapping groups are refused even if the library lets them through" {
+  Fs.files["testdata/container/web.gid_map"] = copy "0 200000 65536\n0 200000 65536\n".bytes
+  always_read_groups_as([web_groups, web_groups])
+  expect load_container() fails LibraryFault { message: "it accepted an invalid group map for web" }
+}
+
+test "a group map with no user map is refused even if the library lets it through" {
+  Fs.files["testdata/container/db.gid_map"] = []
+  expect load_container() fails LibraryFault {
+    message: "it accepted a namespace without just one user map",
+  }
+}
+
 test "a map that's replaced between the two readings is read again" {
-  Library.read_maps.answer_next([db_map, MapFile { namespace: "web", ranges: [people] }])
-  expect load_samples().all[1].map.ranges == [system_users, people]
+  Library.read_maps.answer_next([db_map, Namespace { name: "web", users: [people] }])
+  expect load_samples().all[1].maps.users.ranges == [system_users, people]
 }
 
 test "a wrong answer is refused, even one that fits the range that it names" {
@@ -114,7 +163,7 @@ test "the library's answers are right on any map" (cuts: List<Id>, others: List<
 
   lines = ranges.map(range => "{range.inside} {range.outside} {range.count}")
   Fs.files["generated/any.map"] = lines.join("\n").into_bytes()
-  Library.read_maps.answer_next([MapFile { namespace: "any", ranges }])
+  Library.read_maps.answer_next([Namespace { name: "any", users: ranges }])
   viewers = Viewers.load("generated")
   expect viewers.translate(viewers.all[0], user_ids).size == Set.of(user_ids).size
 }

@@ -82,12 +82,24 @@ class Loading(unittest.TestCase):
         with tempfile.TemporaryDirectory(dir=".") as folder:
             for name, contents in [("web.map", "0 1 1"), ("db.v2.map", ""), ("README", "not a map")]:
                 pathlib.Path(folder, name).write_text(contents)
-            maps = [(name, id_map.ranges) for name, id_map in load_folder(folder).items()]
-            self.assertEqual(maps, [("db.v2", ()), ("web", (Range(0, 1, 1),))])
+            loaded = [(name, maps.users.ranges) for name, maps in load_folder(folder).items()]
+            self.assertEqual(loaded, [("db.v2", ()), ("web", (Range(0, 1, 1),))])
 
             os.mkdir(os.path.join(folder, "old.map"))
             self.assertRaisesRegex(MapError, "^old.map: ", load_folder, folder)
             self.assertRaises(MapError, load_folder, os.path.join(folder, "missing"))
+
+    def test_every_namespace_without_just_one_user_map_is_named(self):
+        with tempfile.TemporaryDirectory(dir=".") as folder:
+            for name in ["a.gid_map", "b.map", "b.gid_map", "c.map", "c.uid_map", "c.gid_map"]:
+                pathlib.Path(folder, name).touch()
+            with self.assertRaises(MapError) as caught:
+                load_folder(folder)
+            self.assertEqual(
+                str(caught.exception),
+                "a.gid_map: there's no a.uid_map or a.map beside it; "
+                "c.map and c.uid_map: a viewer can only have one user map",
+            )
 
 
 if __name__ == "__main__":
