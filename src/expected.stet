@@ -1,6 +1,6 @@
 // What a viewer should read, as SPEC.md and NOTES.md define it. Only claims use this.
 import ./ids { Range }
-import ./syntax { Place }
+import ./syntax { IdPlace }
 
 // Each line is a record, and is rewritten by itself.
 pub spec fn stream(text: [u8], ranges: [Range]) -> [u8] {
@@ -11,15 +11,15 @@ pub spec fn stream(text: [u8], ranges: [Range]) -> [u8] {
 }
 
 pub spec fn record(text: [u8], ranges: [Range]) -> [u8] {
-  record_from(text, 0, syntax.user_fields(text), ranges)
+  record_from(text, 0, syntax.id_fields(text, false), ranges)
 }
 
 // The text from `from` on, with nothing changed but the values of the fields at `places`.
-pub spec fn record_from(text: [u8], from: Int, places: [Place], ranges: [Range]) -> [u8] {
+pub spec fn record_from(text: [u8], from: Int, places: [IdPlace], ranges: [Range]) -> [u8] {
   decreases places.size
 
   if not (0 <= from <= text.size) { return [] }
-  place = places.first() else return text[from..]
+  IdPlace { place, .. } = places.first() else return text[from..]
   if not (from <= place.name_start < place.value_start <= place.end <= text.size) { return [] }
   name = text[place.name_start..place.value_start - 1]
   text[from..place.value_start]
@@ -58,14 +58,14 @@ pub proof fn keeps_record_count(text: [u8], ranges: [Range]) {
   claim stream(text, ranges).count_of('\n') == text.count_of('\n')
 
   line = text[..text.find('\n') else text.size]
-  adds_no_newline(line, 0, syntax.user_fields(line), ranges)
+  adds_no_newline(line, 0, syntax.id_fields(line, false), ranges)
   if line.size < text.size { keeps_record_count(text[line.size + 1..], ranges) }
 }
 
-proof fn adds_no_newline(text: [u8], from: Int, places: [Place], ranges: [Range]) {
+proof fn adds_no_newline(text: [u8], from: Int, places: [IdPlace], ranges: [Range]) {
   decreases places.size
   require not text.has('\n')
   claim not record_from(text, from, places, ranges).has('\n')
 
-  if places.first() is some(place) { adds_no_newline(text, place.end, places[1..], ranges) }
+  if places.first() is some(first) { adds_no_newline(text, first.place.end, places[1..], ranges) }
 }

@@ -1,6 +1,6 @@
-// Finds the user fields in a Linux audit record, which is a line of NAME=VALUE words.
-import ./ids
-import ./syntax { Place }
+// Finds the user and group fields in a Linux audit record, which is a line of NAME=VALUE words.
+import ./ids { IdKind }
+import ./syntax { IdPlace, Place }
 
 // The name is `name_start..value_start - 1`, and the value is `value_start..end`.
 pub data Span { name_start: Size, value_start: Size, end: Size }
@@ -10,26 +10,36 @@ pub spec fn Span.place(self) -> Place {
   Place { name_start: @name_start, value_start: @value_start, end: @end }
 }
 
+pub data IdSpan { span: Span, kind: IdKind }
+
+pub spec fn IdSpan.place(self) -> IdPlace { IdPlace { place: @span.place(), kind: @kind } }
+
 // Single quotes and parentheses enclose more fields, as in msg='op=login id=7' and (sauid=81, …).
 // auditd puts 0x1d before the names that it has looked up.
 const separators = ascii_set(" \t\r\n'(),\u{1d}")
 const name_ends = ascii_set_where(c => c == '=' or separators.has(c))
 
-pub fn user_fields(record: [u8]) -> List<Span> {
-  claim every span in result { span.end <= record.size }
-  claim every i in 1..result.size { result[i - 1].end <= result[i].name_start }
-  claim result.map(span => span.place()) == syntax.user_fields(record)
+pub fn id_fields(record: [u8], with_groups: Bool) -> List<IdSpan> {
+  claim every each in result { each.span.end <= record.size }
+  claim every i in 1..result.size { result[i - 1].span.end <= result[i].span.name_start }
+  claim result.map(each => each.place()) == syntax.id_fields(record, with_groups)
 
-  var found = List<Span>(), record_type: [u8] = [], at = 0
+  var found = List<IdSpan>(), record_type: [u8] = [], at = 0
   while next_field(record, at) is some(span) {
-    invariant found.map(each => each.place()) + syntax.user_fields_from(record, at, record_type)
-      == syntax.user_fields(record)
-    invariant every each in found { each.end <= at }
+    invariant found.map(each => each.place())
+        + syntax.id_fields_from(record, at, record_type, with_groups)
+      == syntax.id_fields(record, with_groups)
+    invariant every each in found { each.span.end <= at }
 
     name = record[span.name_start..span.value_start - 1]
     value = record[span.value_start..span.end]
     if name == "type" and record_type.is_empty() { record_type = value }
-    if is_user_field(name, record_type) { found.push(span) }
+    if is_user_field(name, record_type) {
+      found.push(IdSpan { span, kind: :user })
+    } else if with_groups and is_group_field(name, record_type) {
+      found.push(IdSpan { span, kind: :group })
+    }
+
     at = span.end
   }
 
@@ -93,4 +103,20 @@ fn is_about_an_account(record_type: [u8]) -> Bool {
 
   record_type.starts_with("USER_")
     or record_type is "ADD_USER" | "DEL_USER" | "CHUSER_ID" | "ACCT_LOCK" | "ACCT_UNLOCK"
+}
+
+fn is_group_field(name: [u8], record_type: [u8]) -> Bool {
+  claim result == syntax.is_group_field(name, record_type)
+
+  match name {
+    "gid" | "egid" | "sgid" | "fsgid" | "new_gid" => true
+    "ogid" | "igid" | "inode_gid" | "obj_gid" => true
+    "id" => is_about_a_group(record_type)
+    else => false
+  }
+}
+
+fn is_about_a_group(record_type: [u8]) -> Bool {
+  if ids.parse_number(record_type) is some(number) { return number is 1116 | 1117 | 1132 }
+  record_type is "ADD_GROUP" | "DEL_GROUP" | "GRP_MGMT"
 }

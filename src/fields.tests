@@ -1,5 +1,8 @@
-fn found_in(record: [u8]) -> Text {
-  user_fields(record).map(span => record[span.name_start..span.end].utf8_lossy()).join(" ")
+fn found_in(record: [u8], kind: IdKind = :user) -> Text {
+  id_fields(record, with_groups: true)
+    .filter(field => field.kind == kind)
+    .map(field => record[field.span.name_start..field.span.end].utf8_lossy())
+    .join(" ")
 }
 
 test "every user field is found" {
@@ -45,16 +48,46 @@ test "a login that the kernel logs by its type's number has a user's id" {
   expect found_in(record) == "uid=0 id=1000"
 }
 
+test "every group field is found, and none is a user's" {
+  all = "gid=1 egid=2 sgid=3 fsgid=4 ogid=5 igid=6 inode_gid=7 obj_gid=8 new_gid=9"
+  expect found_in(all, :group) == all and found_in(all, :user) == ""
+  expect id_fields(all, with_groups: false).is_empty()
+}
+
+test "other fields aren't groups, however alike they look" {
+  expect found_in("uid=1 pgid=2 orig_gid=3 GID=\"root\" gids=4 key=gid=5 cap_frootid=6", :group)
+    == ""
+}
+
+test "group fields are found in the same places as user fields" {
+  record = "msg='gid=1' comm=\"a gid=2\" (egid=3, sgid=4) cmd=\"a ogid=5 exe=\"/bin/ls\""
+  expect found_in(record, :group) == "gid=1 egid=3 sgid=4 ogid=5"
+}
+
+test "id is a group in a record about a group" {
+  kind = each("ADD_GROUP", "DEL_GROUP", "GRP_MGMT", "1116", "1117", "1132")
+  record = "node=a type={kind} msg='type=ADD_USER id=7'"
+  expect found_in(record, :group) == "id=7" and found_in(record, :user) == ""
+}
+
+test "id isn't a group in any other record" {
+  kind = each("", "USER_MGMT", "ADD_USER", "CHGRP_ID", "GRP_AUTH", "GRP_CHAUTHTOK", "1119")
+  expect found_in("type={kind} msg='op=adding group id=7'", :group) == ""
+}
+
 // Each type's number and name, from libaudit's audit_msg_type_to_name.
 const record_types: [u8] = embed "../testdata/record_types.txt"
 
 test "a type's number means the same as its name" {
   for line in record_types.utf8_lossy().lines() {
     (number, some(name)) = line.cut(' ') else panic("each line has a number and a name")
-    expect (name, found_in("type={number} id=7")) == (name, found_in("type={name} id=7"))
+    for kind in IdKind.all {
+      expect (name, found_in("type={number} id=7", kind))
+        == (name, found_in("type={name} id=7", kind))
+    }
   }
 }
 
 test "any bytes can be searched" (record: List<u8>) {
-  expect user_fields(record + " uid=1".bytes).last()?.end == record.size + 6
+  expect id_fields(record + " uid=1".bytes, each(false, true)).last()?.span.end == record.size + 6
 }

@@ -49,12 +49,12 @@ pub fn Batch.parse(text: [u8]) -> Batch {
     }
 
     record = text[start..][..text[start..].find_or_end('\n')]
-    spans = fields.user_fields(record)
-    spec places = syntax.user_fields(record)
+    spans = fields.id_fields(record, with_groups: false)
+    spec places = syntax.id_fields(record, false)
     spec earlier = found
     spec earlier_done = done
-    for at, span in spans {
-      spec from = if at == 0 { 0 } else { spans[at - 1].end }
+    for at, each in spans {
+      spec from = if at == 0 { 0 } else { spans[at - 1].span.end }
 
       invariant done == if at == 0 { earlier_done } else { start + from }
       invariant found.flat_map(field => field.before + field.value) == text[..done]
@@ -66,6 +66,7 @@ pub fn Batch.parse(text: [u8]) -> Batch {
           == joined(earlier, ranges) + text[earlier_done..start] + expected.record(record, ranges)
       }
 
+      span = each.span
       value = record[span.value_start..span.end]
       found.push(Field {
         before: text[done..start + span.value_start],

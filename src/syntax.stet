@@ -1,11 +1,12 @@
-// Where a record's user fields are, as NOTES.md defines them. Only claims use this, and it shares
-// nothing with the code in fields.stet.
+// Where a record's user and group fields are, as NOTES.md defines them. Only claims use this, and
+// it shares nothing with the code in fields.stet.
 part proofs/syntax
 
-import ./ids
+import ./ids { IdKind }
 
 // The name is `name_start..value_start - 1`, and the value is `value_start..end`.
 pub spec data Place { name_start: Int, value_start: Int, end: Int }
+pub spec data IdPlace { place: Place, kind: IdKind }
 
 pub spec fn is_separator(byte: u8) -> Bool {
   byte is ' ' | '\t' | '\r' | '\n' | '\'' | '(' | ')' | ',' | 0x1d
@@ -60,33 +61,69 @@ spec fn is_account_type(number: u32) -> Bool {
     or number is 2300 | 2305 | 2306 | 2310 | 2312 | 2313
 }
 
+pub spec fn is_group_field(name: [u8], record_type: [u8]) -> Bool {
+  is_about_a_group = record_type is "ADD_GROUP" | "DEL_GROUP" | "GRP_MGMT"
+    or ids.number_in(record_type) is some(1116 | 1117 | 1132)
+
+  name is "gid" | "egid" | "sgid" | "fsgid" | "ogid" | "igid" | "inode_gid" | "obj_gid" | "new_gid"
+    or (name == "id" and is_about_a_group)
+}
+
+// No field is both a user's and a group's, so it can't go through the wrong map.
+pub proof fn has_one_kind(name: [u8], record_type: [u8]) {
+  claim not (is_user_field(name, record_type) and is_group_field(name, record_type))
+}
+
 // `record_type` is the first type that the record has given so far, or else is empty.
-pub spec fn user_fields_from(record: [u8], from: Int, record_type: [u8]) -> [Place] {
+pub spec fn id_fields_from(
+  record: [u8],
+  from: Int,
+  record_type: [u8],
+  with_groups: Bool,
+) -> [IdPlace] {
   decreases record.size - from
 
   place = field_from(record, from) else return []
   name = record[place.name_start..place.value_start - 1]
   value = record[place.value_start..place.end]
   type_now = if name == "type" and record_type.size == 0 { value } else { record_type }
-  later = user_fields_from(record, place.end, type_now)
-  if is_user_field(name, record_type) { [place] + later } else { later }
+  later = id_fields_from(record, place.end, type_now, with_groups)
+  if is_user_field(name, record_type) { return [IdPlace { place, kind: :user }] + later }
+  if with_groups and is_group_field(name, record_type) {
+    return [IdPlace { place, kind: :group }] + later
+  }
+
+  later
 }
 
-pub spec fn user_fields(record: [u8]) -> [Place] { user_fields_from(record, 0, []) }
-
-// A word such as uid=7 is never passed over, unless it's inside a double-quoted value. This leaves
-// out `id`, which depends on the record's type.
-pub proof fn misses_no_user(record: [u8], start: Size, equals: Size) {
-  require is_user_word(record, start, equals), not is_quoted(record, start)
-  claim has_field(user_fields(record), start, equals)
-
-  reaches_word(record, 0, [], start, equals)
+// A record's user fields, and its group fields too if they're wanted.
+pub spec fn id_fields(record: [u8], with_groups: Bool) -> [IdPlace] {
+  id_fields_from(record, 0, [], with_groups)
 }
 
-spec fn is_user_word(record: [u8], start: Int, equals: Int) -> Bool {
+// A word such as uid=7 or gid=7 is never passed over, or taken for the other kind, unless it's
+// inside a double-quoted value. This leaves out `id`, which depends on the record's type.
+pub proof fn misses_no_id(
+  record: [u8],
+  start: Size,
+  equals: Size,
+  kind: IdKind,
+  with_groups: Bool,
+) {
+  require is_id_word(record, start, equals, kind), not is_quoted(record, start)
+  require kind is :user or with_groups
+  claim has_field(id_fields(record, with_groups), start, equals, kind)
+
+  reaches_word(record, 0, [], start, equals, kind, with_groups)
+}
+
+spec fn is_id_word(record: [u8], start: Int, equals: Int, kind: IdKind) -> Bool {
   0 <= start < equals < record.size
     and (start == 0 or is_separator(record[start - 1]))
-    and is_user_field(record[start..equals], [])
+    and match kind {
+      :user => is_user_field(record[start..equals], [])
+      :group => is_group_field(record[start..equals], [])
+    }
     and record[equals] == '='
 }
 
@@ -101,24 +138,29 @@ spec fn is_quoted(record: [u8], at: Int) -> Bool {
   }
 }
 
-spec fn has_field(places: [Place], start: Int, equals: Int) -> Bool {
-  any place in places {
-    place.name_start == start and place.value_start == equals + 1
+spec fn has_field(places: [IdPlace], start: Int, equals: Int, kind: IdKind) -> Bool {
+  any each in places {
+    each.place.name_start == start and each.place.value_start == equals + 1 and each.kind == kind
   }
 }
 
 // Nothing is taken for a user field but a whole word with a user's name, so ogid=7 and uuid=7
-// aren't.
-pub proof fn finds_only_users(record: [u8]) {
-  claim every place in user_fields(record) { is_whole_user_word(record, place) }
+// aren't. The same goes for groups, and there are none unless they're wanted.
+pub proof fn finds_only_ids(record: [u8], with_groups: Bool) {
+  claim every each in id_fields(record, with_groups) {
+    is_whole_id_word(record, each.place, each.kind) and (each.kind is :user or with_groups)
+  }
 
-  finds_only_users_from(record, 0, [])
+  finds_only_ids_from(record, 0, [], with_groups)
 }
 
-spec fn is_whole_user_word(record: [u8], place: Place) -> Bool {
+spec fn is_whole_id_word(record: [u8], place: Place, kind: IdKind) -> Bool {
   0 <= place.name_start < place.value_start <= record.size
     and can_start_word(record, place.name_start)
-    and is_user_field(record[place.name_start..place.value_start - 1], "ADD_USER")
+    and match kind {
+      :user => is_user_field(record[place.name_start..place.value_start - 1], "ADD_USER")
+      :group => is_group_field(record[place.name_start..place.value_start - 1], "ADD_GROUP")
+    }
     and record[place.value_start - 1] == '='
 }
 

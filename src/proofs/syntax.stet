@@ -1,31 +1,40 @@
 // The inductions behind the two lemmas in syntax.stet.
 part of syntax
 
-proof fn reaches_word(record: [u8], from: Int, record_type: [u8], start: Int, equals: Int) {
+proof fn reaches_word(
+  record: [u8],
+  from: Int,
+  record_type: [u8],
+  start: Int,
+  equals: Int,
+  kind: IdKind,
+  with_groups: Bool,
+) {
   decreases record.size - from
-  require is_user_word(record, start, equals), not is_quoted(record, start), 0 <= from <= start
-  claim has_field(user_fields_from(record, from, record_type), start, equals)
+  require is_id_word(record, start, equals, kind), not is_quoted(record, start), 0 <= from <= start
+  require kind is :user or with_groups
+  claim has_field(id_fields_from(record, from, record_type, with_groups), start, equals, kind)
 
-  stops_at_word(record, from, start, equals)
+  stops_at_word(record, from, start, equals, kind)
   if field_from(record, from) is some(place) and place.end <= start {
     name = record[place.name_start..place.value_start - 1]
     value = record[place.value_start..place.end]
     type_now = if name == "type" and record_type.size == 0 { value } else { record_type }
-    reaches_word(record, place.end, type_now, start, equals)
+    reaches_word(record, place.end, type_now, start, equals, kind, with_groups)
   }
 }
 
 // The next field is that word, or else ends before it.
-proof fn stops_at_word(record: [u8], from: Int, start: Int, equals: Int) {
+proof fn stops_at_word(record: [u8], from: Int, start: Int, equals: Int, kind: IdKind) {
   decreases record.size - from
-  require is_user_word(record, start, equals), not is_quoted(record, start), 0 <= from <= start
+  require is_id_word(record, start, equals, kind), not is_quoted(record, start), 0 <= from <= start
   claim field_from(record, from) is some(place)
     and (place.end <= start or (place.name_start == start and place.value_start == equals + 1))
 
   if record[from..].find_where(byte => byte == '=' or is_separator(byte)) is some(size) {
     name_end = from + size
     if from < start and record[name_end] != '=' {
-      stops_at_word(record, name_end + 1, start, equals)
+      stops_at_word(record, name_end + 1, start, equals, kind)
     }
   }
 }
@@ -36,11 +45,11 @@ spec fn is_between_words(record: [u8], at: Int) -> Bool {
     or (0 <= at < record.size and is_separator(record[at]))
 }
 
-proof fn finds_only_users_from(record: [u8], from: Int, record_type: [u8]) {
+proof fn finds_only_ids_from(record: [u8], from: Int, record_type: [u8], with_groups: Bool) {
   decreases record.size - from
   require is_between_words(record, from)
-  claim every place in user_fields_from(record, from, record_type) {
-    is_whole_user_word(record, place)
+  claim every each in id_fields_from(record, from, record_type, with_groups) {
+    is_whole_id_word(record, each.place, each.kind) and (each.kind is :user or with_groups)
   }
 
   finds_whole_word(record, from)
@@ -48,7 +57,7 @@ proof fn finds_only_users_from(record: [u8], from: Int, record_type: [u8]) {
     name = record[place.name_start..place.value_start - 1]
     value = record[place.value_start..place.end]
     type_now = if name == "type" and record_type.size == 0 { value } else { record_type }
-    finds_only_users_from(record, place.end, type_now)
+    finds_only_ids_from(record, place.end, type_now, with_groups)
   }
 }
 
