@@ -1,33 +1,42 @@
 // What a viewer should read, as SPEC.md and NOTES.md define it. Only claims use this.
-import ./ids { Range }
+import ./ids { IdKind, Maps, Range }
 import ./syntax { IdPlace }
 
 // Each line is a record, and is rewritten by itself.
-pub spec fn stream(text: [u8], ranges: [Range]) -> [u8] {
+pub spec fn stream(text: [u8], maps: Maps) -> [u8] {
   decreases text.size
 
-  end = text.find('\n') else return record(text, ranges)
-  record(text[..end], ranges) + ['\n'] + stream(text[end + 1..], ranges)
+  end = text.find('\n') else return record(text, maps)
+  record(text[..end], maps) + ['\n'] + stream(text[end + 1..], maps)
 }
 
-pub spec fn record(text: [u8], ranges: [Range]) -> [u8] {
-  record_from(text, 0, syntax.id_fields(text, false), ranges)
+pub spec fn record(text: [u8], maps: Maps) -> [u8] {
+  record_from(text, 0, syntax.id_fields(text, maps.groups is not none), maps)
 }
 
 // The text from `from` on, with nothing changed but the values of the fields at `places`.
-pub spec fn record_from(text: [u8], from: Int, places: [IdPlace], ranges: [Range]) -> [u8] {
+pub spec fn record_from(text: [u8], from: Int, places: [IdPlace], maps: Maps) -> [u8] {
   decreases places.size
 
   if not (0 <= from <= text.size) { return [] }
-  IdPlace { place, .. } = places.first() else return text[from..]
+  IdPlace { place, kind } = places.first() else return text[from..]
   if not (from <= place.name_start < place.value_start <= place.end <= text.size) { return [] }
   name = text[place.name_start..place.value_start - 1]
   text[from..place.value_start]
-    + value(name, text[place.value_start..place.end], ranges)
-    + record_from(text, place.end, places[1..], ranges)
+    + field_value(kind, name, text[place.value_start..place.end], maps)
+    + record_from(text, place.end, places[1..], maps)
 }
 
-// What's shown in place of a user field's original value.
+// A user field goes through the user map. A group field goes through the group map, or else stays.
+pub spec fn field_value(kind: IdKind, name: [u8], original: [u8], maps: Maps) -> [u8] {
+  match (kind, maps.groups) {
+    (:user, _) => value(name, original, maps.users.ranges)
+    (:group, some(groups)) => value(name, original, groups.ranges)
+    (:group, none) => original
+  }
+}
+
+// What's shown in place of a field's original value, by one map.
 pub spec fn value(name: [u8], original: [u8], ranges: [Range]) -> [u8] {
   if names_nobody(original) { return original }
   overflow = "65534 orig_".bytes + name + "=".bytes + original
@@ -43,29 +52,29 @@ pub spec fn names_nobody(original: [u8]) -> Bool { original is "-1" | "unset" | 
 pub spec fn is_whole_records(text: [u8]) -> Bool { text.size == 0 or text[text.size - 1] == '\n' }
 
 // It makes no difference how the records are batched.
-pub proof fn joins(first: [u8], second: [u8], ranges: [Range]) {
+pub proof fn joins(first: [u8], second: [u8], maps: Maps) {
   decreases first.size
   require is_whole_records(first)
-  claim stream(first + second, ranges) == stream(first, ranges) + stream(second, ranges)
-  claim is_whole_records(stream(first, ranges))
+  claim stream(first + second, maps) == stream(first, maps) + stream(second, maps)
+  claim is_whole_records(stream(first, maps))
 
-  if first.find('\n') is some(end) { joins(first[end + 1..], second, ranges) }
+  if first.find('\n') is some(end) { joins(first[end + 1..], second, maps) }
 }
 
 // No record is split or merged with another, whatever its fields hold.
-pub proof fn keeps_record_count(text: [u8], ranges: [Range]) {
+pub proof fn keeps_record_count(text: [u8], maps: Maps) {
   decreases text.size
-  claim stream(text, ranges).count_of('\n') == text.count_of('\n')
+  claim stream(text, maps).count_of('\n') == text.count_of('\n')
 
   line = text[..text.find('\n') else text.size]
-  adds_no_newline(line, 0, syntax.id_fields(line, false), ranges)
-  if line.size < text.size { keeps_record_count(text[line.size + 1..], ranges) }
+  adds_no_newline(line, 0, syntax.id_fields(line, maps.groups is not none), maps)
+  if line.size < text.size { keeps_record_count(text[line.size + 1..], maps) }
 }
 
-proof fn adds_no_newline(text: [u8], from: Int, places: [IdPlace], ranges: [Range]) {
+proof fn adds_no_newline(text: [u8], from: Int, places: [IdPlace], maps: Maps) {
   decreases places.size
   require not text.has('\n')
-  claim not record_from(text, from, places, ranges).has('\n')
+  claim not record_from(text, from, places, maps).has('\n')
 
-  if places.first() is some(first) { adds_no_newline(text, first.place.end, places[1..], ranges) }
+  if places.first() is some(first) { adds_no_newline(text, first.place.end, places[1..], maps) }
 }

@@ -47,6 +47,11 @@ pub spec fn is_right(ranges: [Range], id: Id, view: View) -> Bool {
   }
 }
 
+// Whether `views` has the right answer for each of `asked`.
+pub spec fn are_right(ranges: [Range], asked: [Id], views: Map<Id, View>) -> Bool {
+  every id in asked { views.get(id) is some(view) and is_right(ranges, id, view) }
+}
+
 spec fn are_apart(a: Int, a_count: Int, b: Int, b_count: Int) -> Bool {
   a + a_count <= b or b + b_count <= a
 }
@@ -137,6 +142,9 @@ fn IdMap.range_covering(self, id: Id) -> Range? {
 
 // One viewer's maps.
 pub data Maps { users: IdMap, groups: IdMap? }
+
+// How one viewer sees some IDs. `groups` is none if it has no group map.
+pub data Views { users: Map<Id, View>, groups: Map<Id, View>? }
 
 // An ID has just one right view, so a library that's been restarted can't pass off another.
 pub proof fn has_one_view(map: IdMap, id: Id, first: View, second: View) {

@@ -9,10 +9,10 @@ import ./outputs
 import ./rewriting { WriteError }
 import ./viewers { LibraryFault, Viewers }
 
-// Rewrites the user IDs in audit records for each viewer namespace.
+// Rewrites the user and group IDs in audit records for each viewer namespace.
 data Options {
-  maps: cli.File,   // the folder that has each viewer's NAMESPACE.uid_map or NAMESPACE.map
-  out: cli.File,    // the folder in which to create each NAMESPACE.log
+  maps: cli.File,  // the folder that has each viewer's NAMESPACE.uid_map (or .map) and any .gid_map
+  out: cli.File,  // the folder in which to create each NAMESPACE.log
   file: cli.File?,  // the records, or else standard input
 }
 
@@ -48,8 +48,10 @@ fn refuse_folder(path: Path) {
   if io.stat(path)?.kind is some(:folder) { fail io.error(path, :is_folder) }
 }
 
-// Returns how many user fields were garbled.
-fn run(options: Options) -> Int {
+// How many fields held something other than an ID, and whether group fields were counted.
+data Garbled { count: Int, includes_groups: Bool }
+
+fn run(options: Options) -> Garbled {
   // The input that was named is rewritten for the viewers in --maps, each to its own file in --out.
   claim before rewriting.rewrite_all(input, _, _) {
     any io.reader_or_stdin(path) returned opened {
@@ -87,7 +89,7 @@ fn run(options: Options) -> Int {
     stream.sync() catch cause { fail WriteError { cause } }
   }
 
-  garbled_count
+  Garbled { count: garbled_count, includes_groups: all_viewers.has_group_map() }
 }
 
 fn main() -> u8 {
@@ -99,7 +101,7 @@ fn main() -> u8 {
   }
 
   options = cli.read<Options>("audit-rewrite") catch e { return cli.report(e) }
-  garbled_count = run(options) catch e {
+  garbled = run(options) catch e {
     return match e {
       BadMap(bad) => report(:bad_input, "{options.maps}: {bad.message}")
       io.Error(cause) => report(:bad_input, "{cause}")
@@ -108,7 +110,8 @@ fn main() -> u8 {
     }
   }
 
-  if garbled_count == 0 { return 0 }
-  fields = garbled_count.with_noun("user field", "user fields")
+  if garbled.count == 0 { return 0 }
+  whose = if garbled.includes_groups { "user or group" } else { "user" }
+  fields = garbled.count.with_noun("{whose} field", "{whose} fields")
   report(:garbled_ids, "{fields} held something other than an ID, and became the overflow ID")
 }

@@ -94,6 +94,43 @@ test "the kernel's uid_map shows the host's users as the container's" with scena
   })
 }
 
+test "a container's users and groups each go through their own map" with scenarios {
+  with_tool(() => {
+    input = """
+      type=SYSCALL auid=4294967295 uid=100033 gid=200033 euid=200033 egid=100033 sgid=4294967295 comm="a gid=200001"
+      type=PATH ouid=165535 ogid=265535
+      type=IPC ouid=165536 ogid=265536
+
+      """
+    expect run_command("--maps testdata/container --out out", input: input) == CommandResult {}
+    expect read_file("out/web.log") == """
+      type=SYSCALL auid=4294967295 uid=33 gid=33 euid=65534 orig_euid=200033 egid=65534 orig_egid=100033 sgid=4294967295 comm="a gid=200001"
+      type=PATH ouid=65535 ogid=65535
+      type=IPC ouid=65534 orig_ouid=165536 ogid=65534 orig_ogid=265536
+
+      """
+  })
+}
+
+test "a garbled group is reported if there's a group map" with scenarios {
+  with_tool(() => {
+    expect run_command("--maps testdata/container --out out", input: "uid=root gid=wheel\n")
+      == failure(
+        1,
+        "2 user or group fields held something other than an ID, and became the overflow ID",
+      )
+    expect read_file("out/web.log") == "uid=65534 orig_uid=root gid=65534 orig_gid=wheel\n"
+  })
+}
+
+test "a garbled group is just text if there's no group map" with scenarios {
+  with_tool(() => {
+    input = "type=SYSCALL uid=100000 gid=wheel\n"
+    expect run_command("--maps testdata/users_only --out out", input: input) == CommandResult {}
+    expect read_file("out/db.log") == "type=SYSCALL uid=0 gid=wheel\n"
+  })
+}
+
 test "missing input is reported before anything is written" with scenarios {
   with_tool(() => {
     expect run_command("{command} x") == failure(2, "\"x\": no such file or folder")

@@ -1,27 +1,37 @@
 // Rewrites audit records. They're parsed once, and then written out for each viewer.
 import ./expected
 import ./fields
-import ./ids { Id, IdMap, Range, View }
+import ./ids { Id, IdKind, IdMap, Maps, View, Views }
 import ./syntax
 
-// What a user field holds. A garbled value, such as a name, is one that no map could cover.
+// What a field holds. A garbled value, such as a name, is one that no map could cover.
 type Content = id(Id) | nobody | garbled
 
-// A user field. `before` is all of the text since the previous one, up to this one's value.
-data Field { before: [u8], name: [u8], value: [u8], content: Content }
+// A user or group field. `before` is all of the text since the previous one, up to this one's
+// value.
+data Field { before: [u8], kind: IdKind, name: [u8], value: [u8], content: Content }
 
-// Some whole records, cut up at their user fields.
-pub type Batch { pub readonly text: [u8], fields: List<Field>, rest: [u8] }
+// Some whole records, cut up at their user fields, and at their group fields if `has_groups`.
+pub type Batch {
+  pub readonly text: [u8],
+  pub readonly has_groups: Bool,
+  fields: List<Field>,
+  rest: [u8],
+}
   // Nothing is lost or moved in cutting them up.
   claim @fields.flat_map(field => field.before + field.value) + @rest == @text
   claim every field in @fields { is_content_of(field.value, field.content) }
-  // They're cut at just the right places, for any viewer.
-  claim every ranges: List<Range> {
-    joined(@fields, ranges) + @rest == expected.stream(@text, ranges)
+  // They're cut at just the right places, for any viewer whose fields were looked for.
+  claim every maps: Maps {
+    if @has_groups or maps.groups is none {
+      joined(@fields, maps) + @rest == expected.stream(@text, maps)
+    }
   }
 
-spec fn joined(parts: [Field], ranges: [Range]) -> [u8] {
-  parts.flat_map(field => field.before + expected.value(field.name, field.value, ranges))
+spec fn joined(parts: [Field], maps: Maps) -> [u8] {
+  parts.flat_map(
+    field => field.before + expected.field_value(field.kind, field.name, field.value, maps)
+  )
 }
 
 // A field's ID is the number that its digits spell.
@@ -33,8 +43,8 @@ spec fn is_content_of(value: [u8], content: Content) -> Bool {
   }
 }
 
-pub fn Batch.parse(text: [u8]) -> Batch {
-  claim result.text == text
+pub fn Batch.parse(text: [u8], with_groups: Bool) -> Batch {
+  claim result.text == text and result.has_groups == with_groups
 
   var found = List<Field>(), done: Size = 0, start: Size = 0
   while start < text.size {
@@ -43,14 +53,16 @@ pub fn Batch.parse(text: [u8]) -> Batch {
     invariant done <= reached
     invariant found.flat_map(field => field.before + field.value) == text[..done]
     invariant every field in found { is_content_of(field.value, field.content) }
-    invariant every ranges: List<Range> {
-      joined(found, ranges) + text[done..reached] + expected.stream(text[reached..], ranges)
-        == expected.stream(text, ranges)
+    invariant every maps: Maps {
+      if with_groups or maps.groups is none {
+        joined(found, maps) + text[done..reached] + expected.stream(text[reached..], maps)
+          == expected.stream(text, maps)
+      }
     }
 
     record = text[start..][..text[start..].find_or_end('\n')]
-    spans = fields.id_fields(record, with_groups: false)
-    spec places = syntax.id_fields(record, false)
+    spans = fields.id_fields(record, with_groups)
+    spec places = syntax.id_fields(record, with_groups)
     spec earlier = found
     spec earlier_done = done
     for at, each in spans {
@@ -59,17 +71,20 @@ pub fn Batch.parse(text: [u8]) -> Batch {
       invariant done == if at == 0 { earlier_done } else { start + from }
       invariant found.flat_map(field => field.before + field.value) == text[..done]
       invariant every field in found { is_content_of(field.value, field.content) }
-      invariant every ranges: List<Range> {
-        joined(found, ranges)
+      invariant every maps: Maps {
+        joined(found, maps)
             + text[done..start + from]
-            + expected.record_from(record, from, places[at..], ranges)
-          == joined(earlier, ranges) + text[earlier_done..start] + expected.record(record, ranges)
+            + expected.record_from(record, from, places[at..], maps)
+          == joined(earlier, maps)
+            + text[earlier_done..start]
+            + expected.record_from(record, 0, places, maps)
       }
 
       span = each.span
       value = record[span.value_start..span.end]
       found.push(Field {
         before: text[done..start + span.value_start],
+        kind: each.kind,
         name: record[span.name_start..span.value_start - 1],
         value,
         content: content_of(value),
@@ -81,7 +96,7 @@ pub fn Batch.parse(text: [u8]) -> Batch {
     start += record.size + 1
   }
 
-  Batch { text, fields: found, rest: text[done..] }
+  Batch { text, has_groups: with_groups, fields: found, rest: text[done..] }
 }
 
 fn content_of(value: [u8]) -> Content {
@@ -92,21 +107,22 @@ fn content_of(value: [u8]) -> Content {
   :id(ids.parse_number(value) else return :garbled)
 }
 
-pub spec fn Batch.mentions(self, id: Id) -> Bool {
-  any field in @fields { field.content == :id(id) }
+pub spec fn Batch.mentions(self, kind: IdKind, id: Id) -> Bool {
+  any field in @fields { field.kind == kind and field.content == :id(id) }
 }
 
-// Lists each ID once.
-pub fn Batch.user_ids(self) -> List<Id> {
-  claim every id: Id { result.has(id) == @mentions(id) }
+// Lists each ID of one kind once.
+pub fn Batch.ids_of(self, kind: IdKind) -> List<Id> {
+  claim every id: Id { result.has(id) == @mentions(kind, id) }
 
   var distinct = Set<Id>()
   for at, field in @fields {
     invariant every id: Id {
-      distinct.has(id) == any each in @fields[..at] { each.content == :id(id) }
+      distinct.has(id)
+        == any each in @fields[..at] { each.kind == kind and each.content == :id(id) }
     }
 
-    if field.content is :id(id) { distinct.add(id) }
+    if field.kind == kind and field.content is :id(id) { distinct.add(id) }
   }
 
   distinct.keys()
@@ -120,25 +136,29 @@ pub fn Batch.garbled_count(self) -> Size {
   @fields.count(field => field.content is :garbled)
 }
 
-pub fn Batch.rewrite(self, views: Map<Id, View>) -> List<u8> {
+pub fn Batch.rewrite(self, views: Views) -> List<u8> {
   proved require every id: Id {
-    if @mentions(id) { views.has(id) }
+    if @mentions(:user, id) { views.users.has(id) }
+  }
+
+  proved require every id: Id {
+    if @mentions(:group, id) and views.groups is some(groups) { groups.has(id) }
   }
 
   claim never panics
-  claim result == @fields.flat_map(field => field.before + shown_value(field, views)) + @rest
+  claim result == @fields.flat_map(field => field.before + shown_field(field, views)) + @rest
 
   // Given right answers, a batch is rewritten just as the spec asks.
-  claim every map: IdMap {
-    if @is_answered(map, views) { result == expected.stream(@text, map.ranges) }
+  claim every maps: Maps {
+    if @is_answered(maps, views) { result == expected.stream(@text, maps) }
   } by {
-    shows_expected(self, map, views)
+    shows_expected(self, maps, views)
   }
 
   var output = List<u8>()
   for field in @fields {
     output.extend(field.before)
-    match view_of(field.content, views) {
+    match view_of_field(field, views) {
       :unset => output.extend(field.value)
       :mapped(shown, _) => output.extend("{shown}")
       :overflow => {
@@ -154,16 +174,32 @@ pub fn Batch.rewrite(self, views: Map<Id, View>) -> List<u8> {
   output
 }
 
-// Whether `views` has the right answer for each ID in the batch.
-pub spec fn Batch.is_answered(self, map: IdMap, views: Map<Id, View>) -> Bool {
+// Whether `views` has the right answer for each ID in the batch, from the map of that ID's kind.
+pub spec fn Batch.is_answered(self, maps: Maps, views: Views) -> Bool {
+  @is_answered_by(:user, maps.users, views.users) and match (maps.groups, views.groups) {
+    (some(map), some(groups)) => @has_groups and @is_answered_by(:group, map, groups)
+    (none, none) => true
+    else => false
+  }
+}
+
+spec fn Batch.is_answered_by(self, kind: IdKind, map: IdMap, views: Map<Id, View>) -> Bool {
   every id: Id {
-    if @mentions(id) {
+    if @mentions(kind, id) {
       views.get(id) is some(view) and ids.is_right(map.ranges, id, view)
     }
   }
 }
 
 const overflow_prefix = "{ids.overflow_id} orig_"
+
+// Without a group map, a group is left as it is, just as the unset ID is.
+fn view_of_field(field: Field, views: Views) -> View {
+  match field.kind {
+    :user => view_of(field.content, views.users)
+    :group => if views.groups is some(groups) { view_of(field.content, groups) } else { :unset }
+  }
+}
 
 fn view_of(content: Content, views: Map<Id, View>) -> View {
   match content {
@@ -174,6 +210,13 @@ fn view_of(content: Content, views: Map<Id, View>) -> View {
 }
 
 // What a viewer reads in place of a field's value.
+spec fn shown_field(field: Field, views: Views) -> [u8] {
+  match field.kind {
+    :user => shown_value(field, views.users)
+    :group => if views.groups is some(groups) { shown_value(field, groups) } else { field.value }
+  }
+}
+
 spec fn shown_value(field: Field, views: Map<Id, View>) -> [u8] {
   with_original = "65534 orig_".bytes + field.name + "=".bytes + field.value
   match field.content {
@@ -187,12 +230,12 @@ spec fn shown_value(field: Field, views: Map<Id, View>) -> [u8] {
   }
 }
 
-proof fn shows_expected(batch: Batch, map: IdMap, views: Map<Id, View>) {
-  require batch.is_answered(map, views)
-  claim batch.fields.flat_map(field => field.before + shown_value(field, views))
-    == joined(batch.fields, map.ranges)
+proof fn shows_expected(batch: Batch, maps: Maps, views: Views) {
+  require batch.is_answered(maps, views)
+  claim batch.fields.flat_map(field => field.before + shown_field(field, views))
+    == joined(batch.fields, maps)
 
   prove every field in batch.fields {
-    shown_value(field, views) == expected.value(field.name, field.value, map.ranges)
+    shown_field(field, views) == expected.field_value(field.kind, field.name, field.value, maps)
   }
 }

@@ -10,7 +10,7 @@ import ./viewers { Viewer, Viewers }
 
 pub data WriteError { cause: io.Error }
 
-// Each viewer has the stream in the same position. Returns how many user fields were garbled.
+// Each viewer has the stream in the same position. Returns how many fields were garbled.
 pub fn rewrite_all(take input: io.Reader, viewers: Viewers, edit streams: [Stream]) -> Int {
   proved require input.position() == 0 and input.end == system.no_limit
   proved require have_got([], viewers.all, streams)
@@ -25,6 +25,8 @@ pub fn rewrite_all(take input: io.Reader, viewers: Viewers, edit streams: [Strea
     if io.holds(old input.name, contents) { have_started(contents, viewers.all, streams) }
   }
 
+  // Unless someone has a group map, a group field is just text, and so can't be garbled.
+  with_groups = viewers.has_group_map()
   var garbled_count = 0
   loop {
     invariant input.name == old input.name and input.end == system.no_limit
@@ -45,7 +47,7 @@ pub fn rewrite_all(take input: io.Reader, viewers: Viewers, edit streams: [Strea
     }
 
     size = wait_for_records(edit input)
-    batch = Batch.parse(input.buffered()[..size])
+    batch = Batch.parse(input.buffered()[..size], with_groups)
     prove every contents: List<u8> {
       if io.holds(input.name, contents) { goes_on(contents, at, batch.text, viewers.all) }
     } by {
@@ -60,14 +62,13 @@ pub fn rewrite_all(take input: io.Reader, viewers: Viewers, edit streams: [Strea
 }
 
 spec fn have_got(text: [u8], all: [Viewer], streams: [Stream]) -> Bool {
-  streams.size == all.size and every at, viewer in all {
-    streams[at].written == expected.stream(text, viewer.maps.users.ranges)
-  }
+  streams.size == all.size
+    and every at, viewer in all { streams[at].written == expected.stream(text, viewer.maps) }
 }
 
 spec fn have_started(text: [u8], all: [Viewer], streams: [Stream]) -> Bool {
   streams.size == all.size and every at, viewer in all {
-    is_start_of(streams[at].written, expected.stream(text, viewer.maps.users.ranges))
+    is_start_of(streams[at].written, expected.stream(text, viewer.maps))
   }
 }
 
@@ -103,15 +104,16 @@ fn wait_for_records(edit input: io.Reader) -> Size {
 
 fn write_batch(batch: Batch, viewers: Viewers, edit streams: [Stream]) {
   proved require streams.size == viewers.all.size
+  proved require batch.has_groups or every viewer in viewers.all { viewer.maps.groups is none }
   claim every at, viewer in viewers.all {
-    streams[at].written
-        == (old streams)[at].written + expected.stream(batch.text, viewer.maps.users.ranges)
+    streams[at].written == (old streams)[at].written + expected.stream(batch.text, viewer.maps)
       or (fails and streams[at].written == (old streams)[at].written)
   }
 
-  user_ids = batch.user_ids()
+  user_ids = batch.ids_of(:user)
+  group_ids = batch.ids_of(:group)
   for at, viewer in viewers.all {
-    views = viewers.translate(viewer, user_ids)
+    views = viewers.translate(viewer, user_ids, group_ids)
     streams[at].add(batch.rewrite(views)) catch cause { fail WriteError { cause } }
   }
 }

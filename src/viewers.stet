@@ -4,7 +4,7 @@ import grants
 import io
 import reopen
 import tasks
-import ./ids { Id, IdMap, Maps, Range, View }
+import ./ids { Id, IdKind, IdMap, Maps, Range, View, Views }
 import ./library { BadMap, Library, Namespace, Namespaces }
 import ./map_files { MapName }
 
@@ -113,28 +113,49 @@ fn Viewer.namespace(self) -> Namespace {
   Namespace { name: @name, users: @maps.users.ranges, groups: @maps.groups?.ranges }
 }
 
+pub fn Viewers.has_group_map(self) -> Bool { @all.any(viewer => viewer.maps.groups is not none) }
+
 // Returns how `viewer`, which has to be one of `all`, sees each ID.
-pub fn Viewers.translate(self, viewer: Viewer, user_ids: [Id]) -> Map<Id, View> {
+pub fn Viewers.translate(self, viewer: Viewer, user_ids: [Id], group_ids: [Id]) -> Views {
   claim if succeeds {
-    every id in user_ids {
-      result.get(id) is some(view) and ids.is_right(viewer.maps.users.ranges, id, view)
-    }
+    ids.are_right(viewer.maps.users.ranges, user_ids, result.users)
+      and match (viewer.maps.groups, result.groups) {
+        (some(map), some(views)) => ids.are_right(map.ranges, group_ids, views)
+        (none, none) => true
+        else => false
+      }
   }
+
+  // It only fails if a lookup does, and each lookup is checked against the map of its own kind.
+  claim if fails { Viewers.look_up failed }
+  claim before Viewers.look_up(_, name, kind, map, _) {
+    name == viewer.name
+      and if kind is :user { map == viewer.maps.users } else { viewer.maps.groups == map }
+  }
+
+  users = @look_up(viewer.name, :user, viewer.maps.users, user_ids)
+  group_map = viewer.maps.groups else return Views { users, groups: none }
+  Views { users, groups: @look_up(viewer.name, :group, group_map, group_ids) }
+}
+
+fn Viewers.look_up(self, name: Str, kind: IdKind, map: IdMap, asked: [Id]) -> Map<Id, View> {
+  claim if succeeds { ids.are_right(map.ranges, asked, result) }
 
   // Right answers are never refused.
   claim if fails {
-    every Viewers.ask_library(_, _, _) returned given {
-      any at in 0..min(user_ids.size, given.size) {
-        not ids.is_right(viewer.maps.users.ranges, user_ids[at], given[at])
+    every Viewers.ask_library(_, _, _, _) returned given {
+      any at in 0..min(asked.size, given.size) {
+        not ids.is_right(map.ranges, asked[at], given[at])
       }
     }
   }
 
-  answers = @ask_library(viewer.name, user_ids)
+  answers = @ask_library(name, kind, asked)
   var views = Map<Id, View>()
-  for at, id in user_ids {
-    if not viewer.maps.users.confirms(id, answers[at]) {
-      fail LibraryFault { message: "it gave a wrong answer for ID {id} in {viewer.name}" }
+  for at, id in asked {
+    if not map.confirms(id, answers[at]) {
+      noun = if kind is :group { "group ID" } else { "ID" }
+      fail LibraryFault { message: "it gave a wrong answer for {noun} {id} in {name}" }
     }
 
     views[id] = answers[at]
@@ -145,9 +166,9 @@ pub fn Viewers.translate(self, viewer: Viewer, user_ids: [Id]) -> Map<Id, View> 
 
 // A crash of the library is a panic here, and the next call restarts it. An answer that breaks a
 // guarded claim is a panic too. A lookup changes nothing, so it's safe to repeat.
-fn Viewers.ask_library(self, name: Str, user_ids: [Id]) -> List<View> {
+fn Viewers.ask_library(self, name: Str, kind: IdKind, asked: [Id]) -> List<View> {
   for _ in 0..max_attempts {
-    return tasks.isolated(() => @namespaces.translate(name, :user, user_ids)) catch _ { continue }
+    return tasks.isolated(() => @namespaces.translate(name, kind, asked)) catch _ { continue }
   }
 
   fail LibraryFault { message: "it gave no usable answer for {name} in {max_attempts} attempts" }

@@ -30,8 +30,8 @@ fn always_read_web_as(ranges: [Range]) {
 test "each map file is a viewer" {
   viewers = load_samples()
   expect viewers.all.map(viewer => viewer.name) == ["db", "web"]
-  expect viewers.translate(viewers.all[0], [1001]).values() == [:overflow]
-  expect viewers.translate(viewers.all[1], [1001]).values() == [:mapped(5001, people)]
+  expect viewers.translate(viewers.all[0], [1001], []).users.values() == [:overflow]
+  expect viewers.translate(viewers.all[1], [1001], []).users.values() == [:mapped(5001, people)]
 }
 
 test "a folder with no maps is refused" { expect Viewers.load("testdata") fails BadMap { .. } }
@@ -130,8 +130,16 @@ test "a wrong answer is refused, even one that fits the range that it names" {
   viewers = load_samples()
   made_up = Range { inside: 1000, outside: 0, count: 10 }
   Library.translate.answer_next([each(View.overflow, :unset, :mapped(1, made_up))])
-  expect viewers.translate(viewers.all[1], [1001]) fails LibraryFault {
+  expect viewers.translate(viewers.all[1], [1001], []) fails LibraryFault {
     message: "it gave a wrong answer for ID 1001 in web",
+  }
+}
+
+test "a group that the library looks up in the user map is refused" {
+  viewers = load_container()
+  for _ in IdKind.all { Library.translate.answer_next([:mapped(33, web_users)]) }
+  expect viewers.translate(viewers.all[0], [100_033], [100_033]) fails LibraryFault {
+    message: "it gave a wrong answer for group ID 100033 in web",
   }
 }
 
@@ -142,9 +150,9 @@ test "a lookup that's stopped is tried three times in all" {
   for _ in 0..bad_answers { Library.translate.answer_next([:mapped(5002, people)]) }
 
   if bad_answers < 3 {
-    expect viewers.translate(viewers.all[1], [1001]).values() == [:mapped(5001, people)]
+    expect viewers.translate(viewers.all[1], [1001], []).users.values() == [:mapped(5001, people)]
   } else {
-    expect viewers.translate(viewers.all[1], [1001]) fails LibraryFault {
+    expect viewers.translate(viewers.all[1], [1001], []) fails LibraryFault {
       message: "it gave no usable answer for web in 3 attempts",
     }
   }
@@ -165,5 +173,5 @@ test "the library's answers are right on any map" (cuts: List<Id>, others: List<
   Fs.files["generated/any.map"] = lines.join("\n").into_bytes()
   Library.read_maps.answer_next([Namespace { name: "any", users: ranges }])
   viewers = Viewers.load("generated")
-  expect viewers.translate(viewers.all[0], user_ids).size == Set.of(user_ids).size
+  expect viewers.translate(viewers.all[0], user_ids, []).users.size == Set.of(user_ids).size
 }

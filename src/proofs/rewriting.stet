@@ -5,20 +5,20 @@ proof fn starts(contents: [u8], at: Int, all: [Viewer]) {
   require 0 <= at <= contents.size, expected.is_whole_records(contents[..at])
   claim every viewer in all {
     is_start_of(
-      expected.stream(contents[..at], viewer.maps.users.ranges),
-      expected.stream(contents, viewer.maps.users.ranges),
+      expected.stream(contents[..at], viewer.maps),
+      expected.stream(contents, viewer.maps),
     )
   } by {
-    expected.joins(contents[..at], contents[at..], viewer.maps.users.ranges)
+    expected.joins(contents[..at], contents[at..], viewer.maps)
   }
 }
 
 spec fn goes_on(contents: [u8], at: Int, batch: [u8], all: [Viewer]) -> Bool {
   0 <= at and at + batch.size <= contents.size and every viewer in all {
-    ranges = viewer.maps.users.ranges
-    so_far = expected.stream(contents[..at + batch.size], ranges)
-    so_far == expected.stream(contents[..at], ranges) + expected.stream(batch, ranges)
-      and is_start_of(so_far, expected.stream(contents, ranges))
+    maps = viewer.maps
+    so_far = expected.stream(contents[..at + batch.size], maps)
+    so_far == expected.stream(contents[..at], maps) + expected.stream(batch, maps)
+      and is_start_of(so_far, expected.stream(contents, maps))
   }
 }
 
@@ -29,11 +29,10 @@ proof fn adds_batch(contents: [u8], at: Int, batch: [u8], all: [Viewer]) {
   claim goes_on(contents, at, batch, all)
 
   prove every viewer in all {
-    expected.stream(contents[..at] + batch, viewer.maps.users.ranges)
-      == expected.stream(contents[..at], viewer.maps.users.ranges)
-        + expected.stream(batch, viewer.maps.users.ranges)
+    expected.stream(contents[..at] + batch, viewer.maps)
+      == expected.stream(contents[..at], viewer.maps) + expected.stream(batch, viewer.maps)
   } by {
-    expected.joins(contents[..at], batch, viewer.maps.users.ranges)
+    expected.joins(contents[..at], batch, viewer.maps)
   }
 
   if at + batch.size < contents.size { starts(contents, at + batch.size, all) }
