@@ -112,6 +112,48 @@ test "a container's users and groups each go through their own map" with scenari
   })
 }
 
+test "a viewer's groups depend on its own group map alone, even an empty one" with scenarios {
+  with_tool(() => {
+    input = "type=SYSCALL uid=1000 gid=1000 egid=-1\n"
+    expect run_command("--maps testdata/three_viewers --out out", input: input) == CommandResult {}
+    expect read_file("out/db.log") == "type=SYSCALL uid=0 gid=5 egid=-1\n"
+    expect read_file("out/host.log") == input
+    expect read_file("out/new.log") == "type=SYSCALL uid=7 gid=65534 orig_gid=1000 egid=-1\n"
+  })
+}
+
+test "a record's type decides which map its id goes through" with scenarios {
+  with_tool(() => {
+    input = """
+      type=ADD_GROUP uid=1000 msg='op=add-group id=100004'
+      type=1132 id=100004
+      type=ADD_USER id=100004
+      type=CHGRP_ID id=100004 new_gid=1000
+
+      """
+    expect run_command("--maps testdata/rootless --out out", input: input) == CommandResult {}
+    expect read_file("out/web.log") == """
+      type=ADD_GROUP uid=0 msg='op=add-group id=504'
+      type=1132 id=504
+      type=ADD_USER id=5
+      type=CHGRP_ID id=100004 new_gid=0
+
+      """
+  })
+}
+
+test "a garbled group stays for a viewer with no group map, whatever others have" with scenarios {
+  with_tool(() => {
+    input = "type=SYSCALL uid=100000 gid=wheel\n"
+    expect run_command("--maps testdata/one_group_map --out out", input: input) == failure(
+      1,
+      "1 user or group field held something other than an ID, and became the overflow ID",
+    )
+    expect read_file("out/db.log") == "type=SYSCALL uid=0 gid=wheel\n"
+    expect read_file("out/web.log") == "type=SYSCALL uid=0 gid=65534 orig_gid=wheel\n"
+  })
+}
+
 test "a garbled group is reported if there's a group map" with scenarios {
   with_tool(() => {
     expect run_command("--maps testdata/container --out out", input: "uid=root gid=wheel\n")
@@ -352,7 +394,15 @@ test "matches a simple model" (words: List<(Name, Number, Ending)>) with scenari
 type SmallId = u32 where it < 12
 type Count = u32 where 1 <= it <= 4
 type Proposals = List<(SmallId, SmallId, Count)> where it.size <= 6
-type Maps = List<Proposals> where 1 <= it.size <= 3
+data ViewerPlan { users: Proposals, has_uid_map: Bool, groups: Proposals? }
+type Plans = List<ViewerPlan> where 1 <= it.size <= 3
+
+// What one viewer sees each user as, and each group if it has a group map.
+data Sight { users: Map<Int, Int>, groups: Map<Int, Int>? }
+
+fn ViewerPlan.sight(self) -> Sight {
+  Sight { users: model_of_map(@users).1, groups: @groups.map(each => model_of_map(each).1) }
+}
 
 // Keeps each range that doesn't clash with an earlier one, and lists what every ID is shown as.
 fn model_of_map(proposals: Proposals) -> (List<Range>, Map<Int, Int>) {
@@ -367,20 +417,27 @@ fn model_of_map(proposals: Proposals) -> (List<Range>, Map<Int, Int>) {
   (ranges, shown)
 }
 
-table Kind | text: Str                     | id_is_user: Bool {
-  untyped  | ""                            | false
-  syscall  | "type=SYSCALL "               | false
-  group    | "type=ADD_GROUP type=USER_X " | false
-  login    | "node=a type=USER_LOGIN "     | true
-  account  | "type=DEL_USER "              | true
+type Owner = user | group | neither
+
+table Kind | text: Str                     | id_owner: Owner {
+  untyped  | ""                            | :neither
+  syscall  | "type=SYSCALL "               | :neither
+  group    | "type=ADD_GROUP type=USER_X " | :group
+  numbered | "type=1117 "                  | :group
+  newgrp   | "type=CHGRP_ID "              | :neither
+  login    | "node=a type=USER_LOGIN "     | :user
+  account  | "type=DEL_USER "              | :user
 }
 
-table FieldName | text: Str  | is_user: Bool {
-  auid          | "auid"     | true
-  obj_uid       | "obj_uid"  | true
-  id            | "id"       | false
-  orig_uid      | "orig_uid" | false
-  looked_up     | "UID"      | false
+table FieldName | text: Str  | owner: Owner {
+  auid          | "auid"     | :user
+  obj_uid       | "obj_uid"  | :user
+  gid           | "gid"      | :group
+  new_gid       | "new_gid"  | :group
+  id            | "id"       | :neither
+  orig_uid      | "orig_uid" | :neither
+  orig_gid      | "orig_gid" | :neither
+  looked_up     | "UID"      | :neither
 }
 
 table Odd | text: Str    | is_garbled: Bool {
@@ -436,30 +493,30 @@ fn Value.text(self) -> Text {
   }
 }
 
-fn Record.is_user(self, word: Word) -> Bool {
-  word.name.is_user or (word.name is :id and @kind.id_is_user)
+fn Record.owner(self, word: Word) -> Owner {
+  if word.name is :id { @kind.id_owner } else { word.name.owner }
 }
 
-fn Record.garbled_count(self) -> Int {
+fn Record.garbled_count(self, owner: Owner) -> Int {
   (@first + (@after_open_quote else [])).count(word => {
-    @is_user(word) and word.value is :odd(odd) and odd.is_garbled
+    @owner(word) == owner and word.value is :odd(odd) and odd.is_garbled
   })
 }
 
-// The record as a viewer with the map `shown` should see it, or as it's input if that's none.
-fn Record.text(self, shown: Map<Int, Int>?) -> Text {
+// The record as a viewer should see it, or as it's input if `shown` is none.
+fn Record.text(self, shown: Sight?) -> Text {
   var line = "{@kind.text}{@words(@first, shown)} comm=\"{@words(@quoted, none)}\" "
   if @after_open_quote is some(words) { line += "cmd=\"open {@words(words, shown)}" }
   line + @last.text + if @has_cr { "\r" } else { "" }
 }
 
-fn Record.words(self, words: Words, shown: Map<Int, Int>?) -> Text {
+fn Record.words(self, words: Words, shown: Sight?) -> Text {
   var text = ""
   for word in words {
-    value = if shown is some(map) and @is_user(word) {
-      word.seen_by(map)
-    } else {
-      word.value.text()
+    value = match (@owner(word), shown) {
+      (:user, some(sight)) => word.seen_by(sight.users)
+      (:group, some(Sight { groups: some(groups), .. })) => word.seen_by(groups)
+      else => word.value.text()
     }
 
     text += "{word.name.text}={value}{word.gap.text}"
@@ -477,32 +534,46 @@ fn Word.seen_by(self, shown: Map<Int, Int>) -> Text {
 }
 
 // The library can't see the simulated disk, so it's told the ranges. test/maps.py has it read them.
-fn install_maps(maps: Maps) {
+fn install_maps(plans: Plans) {
   var loaded = List<Namespace>()
-  for at, proposals in maps {
-    (ranges, _) = model_of_map(proposals)
-    lines = ranges.map(range => "{range.inside} {range.outside} {range.count}\n")
-    scenarios.write_file("maps/v{at}.map", lines.join(""))
-    loaded.push(Namespace { name: "v{at}", users: ranges.sorted_by(range => range.inside) })
+  for at, plan in plans {
+    users = install_map("v{at}", if plan.has_uid_map { "uid_map" } else { "map" }, plan.users)
+    groups = plan.groups.map(proposals => install_map("v{at}", "gid_map", proposals))
+    loaded.push(Namespace { name: "v{at}", users, groups })
   }
 
   Library.read_maps.answer_next(loaded)
 }
 
+// Returns the ranges in order.
+fn install_map(name: Str, extension: Str, proposals: Proposals) -> List<Range> {
+  (ranges, _) = model_of_map(proposals)
+  lines = ranges.map(range => match extension {
+    "map" => "{range.inside} {range.outside} {range.count}\n"
+    else => "{range.outside} {range.inside} {range.count}\n"
+  })
+
+  scenarios.write_file("maps/{name}.{extension}", lines.join(""))
+  ranges.sorted_by(range => range.inside)
+}
+
 type PieceSize = Int where 1 <= it <= 300
 
 test "every viewer's stream matches a model, however the input arrives" (
-  maps: Maps,
+  plans: Plans,
   records: Records,
   ends_in_newline: Bool,
   piece_size: PieceSize,
 ) with scenarios {
   ending = if ends_in_newline { "\n" } else { "" }
   input = records.map(record => record.text(none)).join("\n") + ending
-  garbled_count = records.sum(record => record.garbled_count())
+  var garbled_count = records.sum(record => record.garbled_count(:user))
+  if plans.any(plan => plan.groups is not none) {
+    garbled_count += records.sum(record => record.garbled_count(:group))
+  }
 
   with_tool(() => {
-    install_maps(maps)
+    install_maps(plans)
     process = start_command("--maps maps --out out")
     for piece in input.bytes.chunks(piece_size) {
       process.type_text(piece.utf8_lossy())
@@ -512,8 +583,8 @@ test "every viewer's stream matches a model, however the input arrives" (
     process.close_input()
     expect process.wait_for_exit(1m) == if garbled_count == 0 { 0 } else { 1 }
     expect garbled_count == 0 or process.stderr().starts_with("audit-rewrite: {garbled_count} user")
-    for at, proposals in maps {
-      (_, shown) = model_of_map(proposals)
+    for at, plan in plans {
+      shown = plan.sight()
       expected = records.map(record => record.text(shown)).join("\n") + ending
       expect read_file("out/v{at}.log") == expected
     }

@@ -1,0 +1,2 @@
+         0       1000          1
+       500     100000       1000

@@ -1,0 +1,1 @@
+         7       1000          1
