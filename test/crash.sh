@@ -26,7 +26,9 @@ kill_library() {
 mkdir maps
 echo '0 100000 65536' > maps/web.map
 echo '1000 0 1' > maps/db.map
-awk 'BEGIN { for (n = 0; n < 70000; n++) print "auid=4294967295 uid=" n " euid=1000" }' > records
+echo '500 0 2000' > maps/app.uid_map
+echo '7 1000 60000' > maps/app.gid_map
+awk 'BEGIN { for (n = 0; n < 70000; n++) print "auid=4294967295 uid=" n " euid=1000 gid=" n }' > records
 cat records records records records records > all
 "$PROGRAM" --maps maps --out expected all
 
@@ -38,7 +40,7 @@ cat records >&3
 
 # Between records, first after a map has changed, and then after the maps are gone.
 wait_until has_lines crashed/web.log 70000
-echo '0 200000 10' > maps/web.map
+echo '0 200000 10' | tee maps/web.map maps/app.uid_map maps/app.gid_map > maps/web.gid_map
 kill_library
 wait_until is_gone "$library"
 cat records >&3

@@ -99,3 +99,33 @@ import atexit
 atexit.register(os._exit, 9)
 END
 diff -r expected out
+
+# The rest have a group map, and nearly every ID is a group's.
+rm -r maps/* expected
+echo '0 0 1' > maps/web.uid_map
+echo '100000 0 65536' > maps/web.gid_map
+awk 'BEGIN { for (n = 0; n < 70000; n++) print "auid=4294967295 uid=0 gid=" n }' > records
+"$PROGRAM" --maps maps --out expected records
+
+# It crashes after every 30,000 IDs.
+run_with_bug 0 <<'END'
+sound, answers = IdMap.translate, iter(range(30000))
+IdMap.translate = lambda self, id: os._exit(9) if next(answers, None) is None else sound(self, id)
+END
+expect_error 'exited with code 9'
+diff -r expected out
+
+# It reads a group map as it would a .map.
+run_with_bug 4 <<'END'
+LAYOUTS[".gid_map"] = PLAIN
+END
+expect_error 'it misread the group map for web'
+test ! -e out
+
+# It looks groups up in the user map.
+run_with_bug 4 <<'END'
+sound = IdMap.translate
+IdMap.translate = lambda self, id: sound(IdMap([Range(0, 0, 1)]), id)
+END
+expect_error 'it gave a wrong answer for group ID 0 in web'
+test ! -s out/web.log

@@ -19,3 +19,11 @@ cmp expected many/large.log
 
 tr '\n' ' ' < records | "$PROGRAM" --maps maps --out long
 tr '\n' ' ' < expected | cmp - long/large.log
+
+# The same IDs as groups, with the same map in the kernel's order, beside the viewer that has none.
+awk '{ print $2, $1, $3 }' maps/large.map > maps/groups.gid_map
+echo '0 0 4294967295' > maps/groups.uid_map
+as_groups() { sed 's/ gid=0//; s/ uid=/ gid=/; s/ orig_uid=/ orig_gid=/' "$1"; }
+as_groups records | "$PROGRAM" --maps maps --out groups
+as_groups expected | cmp - groups/groups.log
+as_groups records | cmp - groups/large.log

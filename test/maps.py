@@ -23,9 +23,10 @@ BAD_LINES = [
     b"50 50 1.0", b"50\xa050 1", b"50\x1c50 1", b"50 50 1\0", b"\xef\xbb\xbf50 50 1", "５ 50 1".encode(),
     b"50 50 0", b"4294967295 50 1", b"50 4294967295 1", b"4294967346 50 1", b"50 50 4294967297",
 ]
+SUFFIXES = [".map", ".uid_map", ".gid_map"]
 
 rng = random.Random(1)
-pathlib.Path("records").write_text("".join(f"uid={id}\n" for id in IDS))
+pathlib.Path("records").write_text("".join(f"uid={id} gid={id}\n" for id in IDS))
 
 
 def generate_map():
@@ -40,7 +41,9 @@ def generate_map():
     return ranges, shown
 
 
-def spell(numbers):
+def spell(range, suffix):
+    inside, outside, count = range
+    numbers = [inside, outside, count] if suffix == ".map" else [outside, inside, count]
     words = [b"0" * rng.choice([0, 0, 1, 25]) + b"%d" % number for number in numbers]
     line = rng.choice(BLANKS).join(words)
     return rng.choice([b"", *BLANKS]) + line + rng.choice([b"", *BLANKS]) + rng.choice(COMMENTS)
@@ -60,50 +63,75 @@ def run(folder, timeout=120):
     return subprocess.run(command, capture_output=True, timeout=timeout, env=environment)
 
 
-def expected_record(id, shown):
-    if id == UNSET:
-        return f"uid={id}\n"
-    return f"uid={shown[id]}\n" if id in shown else f"uid=65534 orig_uid={id}\n"
+def install_map(folder, name, suffix):
+    ranges, shown = generate_map()
+    write_map(pathlib.Path(folder, name + suffix), [spell(each, suffix) for each in ranges])
+    return shown
+
+
+def write_good_maps(folder, suffix):
+    """Writes all of a folder's maps but b's with this suffix."""
+    write_map(pathlib.Path(folder, "a.map"), [b"0 0 1"])
+    if suffix == ".gid_map":
+        write_map(pathlib.Path(folder, "b.uid_map"), [b"0 0 1"])
+
+
+def expected_field(name, id, shown):
+    if id == UNSET or shown is None:
+        return f"{name}={id}"
+    return f"{name}={shown[id]}" if id in shown else f"{name}=65534 orig_{name}={id}"
 
 
 class Maps(unittest.TestCase):
     def test_each_valid_map_gets_its_own_stream(self):
-        names = ["é", "Z", "a b", "a-b", "a.b", "a", "a.map", ".hidden", *map(str, range(200))]
+        names = ["é", "Z", "a b", "a-b", "a.b", "a", "a.map", "a.gid_map", "a.n", ".hidden", *map(str, range(200))]
         expected = {}
         for name in names:
-            ranges, shown = generate_map()
-            write_map(pathlib.Path("valid", f"{name}.map"), [spell(each) for each in ranges])
-            expected[f"{name}.log"] = "".join(expected_record(id, shown) for id in IDS)
-        for other in [".map", "..map", "a.MAP", "a.map~", "map", os.fsdecode(b"\xff")]:
+            users = install_map("valid", name, rng.choice([".map", ".uid_map"]))
+            groups = install_map("valid", name, ".gid_map") if rng.random() < 0.5 else None
+            expected[f"{name}.log"] = "".join(
+                f"{expected_field('uid', id, users)} {expected_field('gid', id, groups)}\n" for id in IDS
+            )
+        for other in [".map", "..map", ".uid_map", "..gid_map", "uid_map", "a.MAP", "a.map~", "map", os.fsdecode(b"\xff")]:
             pathlib.Path("valid", other).write_text("not a map")
 
         ending = run("valid")
         self.assertEqual((ending.returncode, ending.stderr), (0, b""))
         self.assertEqual({path.name: path.read_text() for path in pathlib.Path("valid.out").iterdir()}, expected)
 
-    def assert_refused(self, folder, ranges, bad_line):
-        write_map(pathlib.Path(folder, "a.map"), [b"0 0 1"])
-        write_map(pathlib.Path(folder, "b.map"), [*map(spell, ranges), bad_line])
-        with self.subTest(line=bad_line):
-            self.assert_blames_b(folder, run(folder))
+    def assert_refused(self, folder, suffix, ranges, bad_line):
+        write_good_maps(folder, suffix)
+        write_map(pathlib.Path(folder, "b" + suffix), [*(spell(each, suffix) for each in ranges), bad_line])
+        with self.subTest(suffix=suffix, line=bad_line):
+            self.assert_blames_b(folder, suffix, run(folder))
 
-    def assert_blames_b(self, folder, ending):
+    def assert_blames_b(self, folder, suffix, ending):
         self.assertEqual(ending.returncode, 2, ending.stderr)
-        self.assertIn(b": b.map: ", ending.stderr)
+        self.assertIn(f": b{suffix}: ".encode(), ending.stderr)
         self.assertFalse(os.path.exists(f"{folder}.out"))
 
     def test_one_bad_line_refuses_the_run(self):
-        for number, line in enumerate(BAD_LINES):
-            self.assert_refused(f"bad{number}", generate_map()[0], line)
+        for number, (line, suffix) in enumerate(itertools.product(BAD_LINES, SUFFIXES)):
+            self.assert_refused(f"bad{number}", suffix, generate_map()[0], line)
 
     def test_one_shared_id_refuses_the_run(self):
-        for number in range(10):
+        for number, suffix in enumerate(SUFFIXES * 10):
             ranges, shown = generate_map()
             while not shown:
                 ranges, shown = generate_map()
             inside, outside = rng.choice(list(shown.items()))
-            self.assert_refused(f"inside{number}", ranges, spell([inside, 1000, 1]))
-            self.assert_refused(f"outside{number}", ranges, spell([1000, outside, 1]))
+            self.assert_refused(f"inside{number}", suffix, ranges, spell([inside, 1000, 1], suffix))
+            self.assert_refused(f"outside{number}", suffix, ranges, spell([1000, outside, 1], suffix))
+
+    def test_a_name_that_isnt_utf8_refuses_the_run(self):
+        for suffix in SUFFIXES:
+            folder = f"name{suffix}"
+            write_good_maps(folder, suffix)
+            write_map(pathlib.Path(folder, os.fsdecode(b"\xff") + suffix), [b"0 0 1"])
+            ending = run(folder)
+            self.assertEqual(ending.returncode, 2, ending.stderr)
+            self.assertIn(f"xff{suffix}: ".encode(), ending.stderr)
+            self.assertFalse(os.path.exists(f"{folder}.out"))
 
     def test_anything_but_a_regular_file_refuses_the_run(self):
         def busy_pipe(path):
@@ -121,15 +149,17 @@ class Maps(unittest.TestCase):
 
         kinds = {"folder": os.mkdir, "pipe": os.mkfifo, "busy_pipe": busy_pipe, "socket": unix_socket}
         kinds |= {name: link_to(f"/dev/{name}") for name in ["null", "zero", "urandom"]}
-        kinds |= {"dangling": link_to("missing"), "loop": link_to("b.map")}
-        for (kind, make), name in itertools.product(kinds.items(), ["b.map", "target"]):
-            with self.subTest(kind=kind, name=name):
-                folder = f"{kind}_{name}"
-                write_map(pathlib.Path(folder, "a.map"), [b"0 0 1"])
-                make(f"{folder}/{name}")
+        kinds |= {"dangling": link_to("missing"), "loop": lambda path: os.symlink(f"b{suffix}", path)}
+        for (kind, make), suffix, name in itertools.product(kinds.items(), SUFFIXES, ["b", "target"]):
+            with self.subTest(kind=kind, suffix=suffix, name=name):
+                folder = f"{kind}_{name}{suffix}"
+                write_good_maps(folder, suffix)
                 if name == "target":
-                    os.symlink(name, f"{folder}/b.map")
-                self.assert_blames_b(folder, run(folder, timeout=20))
+                    make(f"{folder}/{name}")
+                    os.symlink(name, f"{folder}/b{suffix}")
+                else:
+                    make(f"{folder}/b{suffix}")
+                self.assert_blames_b(folder, suffix, run(folder, timeout=20))
 
 
 if __name__ == "__main__":
