@@ -61,6 +61,29 @@ pub proof fn joins(first: [u8], second: [u8], maps: Maps) {
   if first.find('\n') is some(end) { joins(first[end + 1..], second, maps) }
 }
 
+// For a viewer with no group map, it makes no difference that group fields were looked for.
+pub proof fn leaves_groups_alone(text: [u8], maps: Maps) {
+  require maps.groups is none
+  claim record_from(text, 0, syntax.id_fields(text, true), maps) == record(text, maps)
+
+  leaves_groups_from(text, 0, 0, [], maps)
+}
+
+proof fn leaves_groups_from(text: [u8], from: Int, at: Int, record_type: [u8], maps: Maps) {
+  decreases text.size - at
+  require maps.groups is none, 0 <= from <= at <= text.size
+  claim record_from(text, from, syntax.id_fields_from(text, at, record_type, true), maps)
+    == record_from(text, from, syntax.id_fields_from(text, at, record_type, false), maps)
+
+  if syntax.field_from(text, at) is some(place) {
+    name = text[place.name_start..place.value_start - 1]
+    original = text[place.value_start..place.end]
+    type_now = if name == "type" and record_type.size == 0 { original } else { record_type }
+    leaves_groups_from(text, from, place.end, type_now, maps)
+    leaves_groups_from(text, place.end, place.end, type_now, maps)
+  }
+}
+
 // No record is split or merged with another, whatever its fields hold.
 pub proof fn keeps_record_count(text: [u8], maps: Maps) {
   decreases text.size

@@ -116,13 +116,20 @@ spec fn is_named(file_name: Str, suffix: Str) -> Bool {
   file_name.ends_with(suffix) and any i in 0..file_name.size - suffix.size { file_name[i] != '.' }
 }
 
-pub fn MapName.file_name(self) -> Text { "{@namespace}{@format.suffix}" }
-
 // The group map that may be beside this one.
 pub fn MapName.group_map(self) -> MapName { MapName { ..self, format: :gid_map } }
 
-// Whether each namespace among a folder's maps has just one user map.
+// Whether each namespace among a folder's maps has a .map or a .uid_map, and not both.
+pub spec fn are_complete(names: [MapName]) -> Bool {
+  every name in names {
+    names.has(MapName { namespace: name.namespace, format: :map })
+      != names.has(MapName { namespace: name.namespace, format: :uid_map })
+  }
+}
+
 pub fn have_one_user_map(names: [MapName]) -> Bool {
+  claim result == are_complete(names)
+
   listed = Set.of(names)
   names.all(name => match name.format {
     :map => not listed.has(MapName { ..name, format: :uid_map })

@@ -63,6 +63,14 @@ pub fn Batch.parse(text: [u8], with_groups: Bool) -> Batch {
     record = text[start..][..text[start..].find_or_end('\n')]
     spans = fields.id_fields(record, with_groups)
     spec places = syntax.id_fields(record, with_groups)
+    prove every maps: Maps {
+      if with_groups or maps.groups is none {
+        expected.record_from(record, 0, places, maps) == expected.record(record, maps)
+      }
+    } by {
+      if maps.groups is none { expected.leaves_groups_alone(record, maps) }
+    }
+
     spec earlier = found
     spec earlier_done = done
     for at, each in spans {

@@ -82,6 +82,9 @@ pub spec fn id_fields_from(
   with_groups: Bool,
 ) -> [IdPlace] {
   decreases record.size - from
+  claim if result.first() is some(IdPlace { place: first, .. }) {
+    from <= first.name_start < first.value_start <= first.end <= record.size
+  }
 
   place = field_from(record, from) else return []
   name = record[place.name_start..place.value_start - 1]

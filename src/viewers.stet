@@ -40,17 +40,23 @@ pub spec fn are_viewers_of(folder: Path, all: [Viewer]) -> Bool {
 
 spec fn have_maps(folder: Path, names: [MapName], all: [Viewer]) -> Bool {
   user_maps = names.filter(name => name.format is not :gid_map)
-  all.size == user_maps.size and every at, viewer in all {
-    group_map = MapName { namespace: viewer.name, format: :gid_map }
-    viewer.name == user_maps[at].namespace
-      and was_read(folder, user_maps[at], viewer.maps.users)
-      and (viewer.maps.groups is not none) == names.has(group_map)
-      and if viewer.maps.groups is some(map) { was_read(folder, group_map, map) } else { true }
-  }
+  map_files.are_complete(names)
+    and all.size == user_maps.size
+    and every at, viewer in all { is_viewer_of(folder, names, user_maps[at], viewer) }
+}
+
+spec fn is_viewer_of(folder: Path, names: [MapName], user_map: MapName, viewer: Viewer) -> Bool {
+  group_map = MapName { namespace: user_map.namespace, format: :gid_map }
+  viewer.name == user_map.namespace
+    and was_read(folder, user_map, viewer.maps.users)
+    and match viewer.maps.groups {
+      some(map) => names.has(group_map) and was_read(folder, group_map, map)
+      none => not names.has(group_map)
+    }
 }
 
 spec fn was_read(folder: Path, name: MapName, map: IdMap) -> Bool {
-  any io.read(path, _) returned contents {
+  map_path(folder, name) returns _ and any io.read(path, _) returned contents {
     path == map_path(folder, name) and map_files.describes(contents, name.format, map.ranges)
   }
 }
@@ -83,6 +89,9 @@ fn read_and_compare(folder: Path) -> List<Viewer> {
 
   var all = List<Viewer>()
   for at, name in user_maps {
+    invariant all.size == at
+    invariant every i, viewer in all { is_viewer_of(folder, names, user_maps[i], viewer) }
+
     var maps = Maps { users: read_again(folder, name, loaded[at].users), groups: none }
     if loaded[at].groups is some(ranges) {
       maps.groups = read_again(folder, name.group_map(), ranges)
@@ -107,7 +116,7 @@ fn read_again(folder: Path, name: MapName, loaded: [Range]) -> IdMap {
   map
 }
 
-fn map_path(folder: Path, name: MapName) -> Path { "{folder}/{name.file_name()}" }
+fn map_path(folder: Path, name: MapName) -> Path { "{folder}/{name.namespace}{name.format.suffix}" }
 
 fn Viewer.namespace(self) -> Namespace {
   Namespace { name: @name, users: @maps.users.ranges, groups: @maps.groups?.ranges }
