@@ -31,6 +31,14 @@ ls -l views/web.log | grep -q '^-rw-------'
 expect_exit 0 "$PROGRAM" --maps maps --out piped < in
 diff -r views piped
 
+# README.md's example, with the kernel's own two maps.
+mkdir kernel
+printf '%10d %10d %10d\n' 0 100000 65536 > kernel/web.uid_map
+printf '%10d %10d %10d\n' 0 200000 65536 > kernel/web.gid_map
+echo 'type=SYSCALL auid=4294967295 uid=100033 gid=200033 egid=0' > on_host
+expect_exit 0 "$PROGRAM" --maps kernel --out in_container on_host
+echo 'type=SYSCALL auid=4294967295 uid=33 gid=33 egid=65534 orig_egid=0' | diff - in_container/web.log
+
 # An output that is the input is left alone.
 expect_exit 3 "$PROGRAM" --maps maps --out views views/web.log
 diff -r views piped
