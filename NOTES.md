@@ -1,17 +1,18 @@
 # Notes
 
 ## Open questions
-None.
+- What should `--keep-users` do with a number that a viewer's map already shows for another user? With the map `0 100000 65536` and `--keep-users 1000`, host users 1000 and 101000 would both read `uid=1000`, against rule 2. So that viewer still reads `uid=65534 orig_uid=1000` for the first, with no warning, and other viewers keep the number. Should the run warn of it, or be refused?
 
 ## Rules that must always hold
 An ID here is a user's, or a group's if I have a group map.
 1. The unset login ID is never changed.
-2. An ID that a range covers is shown as that range's outside start plus its offset, so two users, or two groups, are never shown as the same mapped ID. In a `.uid_map` or a `.gid_map`, that start is the container's.
-3. An ID that no range covers is shown as the overflow ID, and I can still read the original in the record.
+2. An ID that a range covers is shown as that range's outside start plus its offset, so two users, or two groups, are never shown as the same mapped ID. In a `.uid_map` or a `.gid_map`, that start is the container's. This holds whatever `--keep-users` lists.
+3. An ID that no range covers is shown as the overflow ID, and I can still read the original in the record. But a user that `--keep-users` lists is shown as its own number, unless my map shows another user as that number.
 4. A map with overlapping ranges is refused before anything is written.
 5. A crash of the library changes nothing in what I read, even if a map file has changed since the run began.
 6. I get every record, once and in order, with nothing changed but its user fields and, if I have a group map, its group fields. Other viewers' maps make no difference.
 7. A user field is only ever translated by my user map, and a group field only by my group map, even where both hold the same number.
+8. `--keep-users` changes nothing in my stream but the user fields that hold a listed ID.
 
 ## Other rules
 ### Maps
@@ -26,6 +27,12 @@ An ID here is a user's, or a group's if I have a group map.
 - So does a namespace with both a `.map` and a `.uid_map`, or with a `.gid_map` and neither. The message names the files at fault in every such namespace.
 - The map files are only read as the run begins. A restarted library gets those same ranges.
 - The library and the command each read the maps, and have to agree. If they don't in three tries, the run is refused with exit code 4. So a map has to be a regular file, or a link to one in the same folder, and can't be a pipe.
+
+### Kept users
+- A kept ID is written as a mapped one is, with no leading zeros and no `orig_` field. That goes for 65534 too, if it's listed.
+- A number in LIST may have leading zeros, but no sign. An empty LIST is refused.
+- The argument after `--keep-users` is its LIST, even if it starts with a dash.
+- The lists are checked before the maps are read, and the message quotes the first one that's refused.
 
 ### Records
 - A record is one line of Linux audit text. It needn't be UTF-8. A last line with no newline is a record too, even if it was cut off in the middle of an ID.
