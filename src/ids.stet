@@ -9,6 +9,9 @@ pub const unset_id: Id = 4_294_967_295
 // What a viewer sees in place of an ID that its map doesn't cover.
 pub const overflow_id: Id = 65_534
 
+// A user who's known by one number everywhere, as --keep-users says.
+pub type KeptId = Id where it != unset_id
+
 // The number that some text spells, if it has only decimal digits and fits in 32 bits.
 pub spec fn number_in(text: [u8]) -> u32? {
   if text.size == 0 or not every byte in text { '0' <= byte <= '9' } { return none }
@@ -138,6 +141,45 @@ fn IdMap.range_covering(self, id: Id) -> Range? {
   after = @ranges.partition_point(range => range.inside <= id)
   nearest = try @ranges.get(after - 1)
   if nearest.covers(id) { nearest } else { none }
+}
+
+// Adds a range that shows an ID as itself, for each listed ID that the map has on neither side. So
+// a covered ID stays mapped, and a listed one is never mistaken for the user who's shown as it.
+pub fn IdMap.keeping(self, listed: [KeptId]) -> IdMap {
+  claim keeps(@ranges, listed, result.ranges)
+
+  by_outside = @ranges.sorted_by(range => range.outside)
+  added = Set.of(listed)
+    .keys()
+    .filter(id => @range_covering(id) is none and not has_outside(by_outside, id))
+    .map(id => Range { inside: id, outside: id, count: 1 })
+  IdMap.of((@ranges + added).sorted_by(range => range.inside))
+    else panic("the added ranges overlap nothing")
+}
+
+fn has_outside(by_outside: [Range], id: Id) -> Bool {
+  after = by_outside.partition_point(range => range.outside <= id)
+  by_outside.get(after - 1) is some(nearest) and id - nearest.outside < nearest.count
+}
+
+// Whether `ranges` has those in `own`, one for each listed ID that's free, and no others.
+pub spec fn keeps(own: [Range], listed: [KeptId], ranges: [Range]) -> Bool {
+  every range: Range {
+    ranges.has(range)
+      == (own.has(range)
+        or (range.count == 1
+          and range.outside == range.inside
+          and listed.has(range.inside)
+          and is_free(own, range.inside)))
+  }
+}
+
+// Whether no range covers `id`, or shows any ID as it.
+pub spec fn is_free(ranges: [Range], id: Id) -> Bool {
+  every range in ranges {
+    not (range.inside <= id < range.inside + range.count)
+      and not (range.outside <= id < range.outside + range.count)
+  }
 }
 
 // One viewer's maps.
