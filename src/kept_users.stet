@@ -3,6 +3,8 @@ import ./ids { Id, KeptId }
 
 pub data BadList { list: Text }
 
+pub const advice = "expected numbers from 0 to 4294967294, with commas and no spaces"
+
 // Numbers from 0 to 4294967294, with a comma between each two.
 pub spec fn is_valid(list: [u8]) -> Bool {
   every word in words_in(list) {

@@ -1,9 +1,10 @@
-// audit-rewrite --maps DIR --out DIR [FILE]
+// audit-rewrite --maps DIR --out DIR [--keep-users LIST] [FILE]
 //
 // Streams audit records from FILE or standard input, and writes each viewer's version of them.
 import cli
 import io
 import system
+import ./kept_users { BadList }
 import ./library { BadMap, Library }
 import ./outputs
 import ./rewriting { WriteError }
@@ -13,10 +14,13 @@ import ./viewers { LibraryFault, Viewers }
 data Options {
   maps: cli.File,  // the folder that has each viewer's NAMESPACE.uid_map (or .map) and any .gid_map
   out: cli.File,  // the folder in which to create each NAMESPACE.log
+  keep_users: List<cli.AnyText>,  // unmapped user IDs to show as they are, such as 700001,700003
   file: cli.File?,  // the records, or else standard input
 }
 
-Options is cli.Cli { maps as "--maps DIR", out as "--out DIR", file as "FILE" }
+Options is cli.Cli {
+  maps as "--maps DIR", out as "--out DIR", keep_users as "--keep-users LIST", file as "FILE"
+}
 
 // Nothing is written until every map has been accepted.
 claim before outputs.create(_, _) { Viewers.load returned _ }
@@ -60,8 +64,15 @@ fn run(options: Options) -> Garbled {
   }
 
   claim before rewriting.rewrite_all(_, given, _) {
-    any Viewers.load(folder) returned loaded {
+    any Viewers.load(folder, _) returned loaded {
       folder == options.maps.path() and loaded.all == given.all
+    }
+  }
+
+  // They keep just the users in --keep-users, and aren't loaded unless its lists are accepted.
+  claim before Viewers.load(_, given) {
+    any kept_users.parse(lists) returned kept {
+      lists == options.keep_users.map(list => list.text()) and kept == given
     }
   }
 
@@ -74,7 +85,8 @@ fn run(options: Options) -> Garbled {
     rewriting.rewrite_all returned _ and outputs.Stream.sync never failed
   }
 
-  all_viewers = Viewers.load(options.maps.path())
+  kept = kept_users.parse(options.keep_users.map(list => list.text()))
+  all_viewers = Viewers.load(options.maps.path(), kept)
   if options.file is some(file) { refuse_folder(file.path()) }
   input = io.reader_or_stdin(options.file?.path())
   var streams = outputs.create(
@@ -103,6 +115,7 @@ fn main() -> u8 {
   options = cli.read<Options>("audit-rewrite") catch e { return cli.report(e) }
   garbled = run(options) catch e {
     return match e {
+      BadList(bad) => report(:bad_input, "--keep-users \"{bad.list}\": {kept_users.advice}")
       BadMap(bad) => report(:bad_input, "{options.maps}: {bad.message}")
       io.Error(cause) => report(:bad_input, "{cause}")
       WriteError(write) => report(:lost_output, "{write.cause}")

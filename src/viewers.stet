@@ -4,7 +4,7 @@ import grants
 import io
 import reopen
 import tasks
-import ./ids { Id, IdKind, IdMap, Maps, Range, View, Views }
+import ./ids { Id, IdKind, IdMap, KeptId, Maps, Range, View, Views }
 import ./library { BadMap, Library, Namespace, Namespaces }
 import ./map_files { MapName }
 
@@ -16,10 +16,10 @@ const max_attempts = 3
 
 pub data LibraryFault { message: Text }
 
-pub fn Viewers.load(folder: Path) -> Viewers {
-  claim if succeeds { are_viewers_of(folder, result.all) }
+pub fn Viewers.load(folder: Path, kept: [KeptId] = []) -> Viewers {
+  claim if succeeds { are_viewers_of(folder, kept, result.all) }
 
-  all = read_viewers(folder)
+  all = read_viewers(folder, kept)
   if all.is_empty() {
     fail BadMap { message: "there's no file named NAMESPACE.map or NAMESPACE.uid_map" }
   }
@@ -30,25 +30,35 @@ pub fn Viewers.load(folder: Path) -> Viewers {
   Viewers { all, namespaces: reopen.after_crash(() => Namespaces.load(maps)) }
 }
 
-// There's a viewer for each user map in the folder, and it has just the ranges in that file. It has
-// a group map just if the folder has one of its name, with the ranges in that.
-pub spec fn are_viewers_of(folder: Path, all: [Viewer]) -> Bool {
+// There's a viewer for each user map in the folder, and it has just the ranges in that file and
+// those for the kept users. It has a group map just if the folder has one of its name, with the
+// ranges in that.
+pub spec fn are_viewers_of(folder: Path, kept: [KeptId], all: [Viewer]) -> Bool {
   any io.list_names(listed) returned file_names {
-    listed == folder and have_maps(folder, file_names.filter_map(name => MapName.of(name)), all)
+    listed == folder
+      and have_maps(folder, kept, file_names.filter_map(name => MapName.of(name)), all)
   }
 }
 
-spec fn have_maps(folder: Path, names: [MapName], all: [Viewer]) -> Bool {
+spec fn have_maps(folder: Path, kept: [KeptId], names: [MapName], all: [Viewer]) -> Bool {
   user_maps = names.filter(name => name.format is not :gid_map)
   map_files.are_complete(names)
     and all.size == user_maps.size
-    and every at, viewer in all { is_viewer_of(folder, names, user_maps[at], viewer) }
+    and every at, viewer in all { is_viewer_of(folder, kept, names, user_maps[at], viewer) }
 }
 
-spec fn is_viewer_of(folder: Path, names: [MapName], user_map: MapName, viewer: Viewer) -> Bool {
+spec fn is_viewer_of(
+  folder: Path,
+  kept: [KeptId],
+  names: [MapName],
+  user_map: MapName,
+  viewer: Viewer,
+) -> Bool {
   group_map = MapName { namespace: user_map.namespace, format: :gid_map }
   viewer.name == user_map.namespace
-    and was_read(folder, user_map, viewer.maps.users)
+    and any own: IdMap {
+      was_read(folder, user_map, own) and ids.keeps(own.ranges, kept, viewer.maps.users.ranges)
+    }
     and match viewer.maps.groups {
       some(map) => names.has(group_map) and was_read(folder, group_map, map)
       none => not names.has(group_map)
@@ -62,17 +72,17 @@ spec fn was_read(folder: Path, name: MapName, map: IdMap) -> Bool {
 }
 
 // The two readings also differ if a file is replaced between them, so that gets another try.
-fn read_viewers(folder: Path) -> List<Viewer> {
+fn read_viewers(folder: Path, kept: [KeptId]) -> List<Viewer> {
   for _ in 1..max_attempts {
-    return read_and_compare(folder) catch LibraryFault(_) { continue }
+    return read_and_compare(folder, kept) catch LibraryFault(_) { continue }
   }
 
-  read_and_compare(folder)
+  read_and_compare(folder, kept)
 }
 
 // The library loads the files, and then they're read again here to see that it got them right.
-fn read_and_compare(folder: Path) -> List<Viewer> {
-  claim if succeeds { are_viewers_of(folder, result) }
+fn read_and_compare(folder: Path, kept: [KeptId]) -> List<Viewer> {
+  claim if succeeds { are_viewers_of(folder, kept, result) }
 
   loaded = Library.read_maps(grants.readable(folder))
   names = io.list_names(folder).filter_map(name => MapName.of(name))
@@ -90,9 +100,10 @@ fn read_and_compare(folder: Path) -> List<Viewer> {
   var all = List<Viewer>()
   for at, name in user_maps {
     invariant all.size == at
-    invariant every i, viewer in all { is_viewer_of(folder, names, user_maps[i], viewer) }
+    invariant every i, viewer in all { is_viewer_of(folder, kept, names, user_maps[i], viewer) }
 
-    var maps = Maps { users: read_again(folder, name, loaded[at].users), groups: none }
+    own = read_again(folder, name, loaded[at].users)
+    var maps = Maps { users: own.keeping(kept), groups: none }
     if loaded[at].groups is some(ranges) {
       maps.groups = read_again(folder, name.group_map(), ranges)
     }
