@@ -495,8 +495,18 @@ type Plans = List<ViewerPlan> where 1 <= it.size <= 3
 // What one viewer sees each user as, and each group if it has a group map.
 data Sight { users: Map<Int, Int>, groups: Map<Int, Int>? }
 
-fn ViewerPlan.sight(self) -> Sight {
-  Sight { users: model_of_map(@users).1, groups: @groups.map(each => model_of_map(each).1) }
+// What each use of --keep-users is given.
+type KeptList = List<SmallId> where 1 <= it.size <= 4
+type KeptLists = List<KeptList> where it.size <= 2
+
+// A listed user who'd overflow keeps its number, unless another user is shown as that.
+fn ViewerPlan.sight(self, listed: [SmallId]) -> Sight {
+  var users = model_of_map(@users).1
+  for id in listed {
+    if not users.has(id) and not users.values().has(id) { users[id] = id }
+  }
+
+  Sight { users, groups: @groups.map(each => model_of_map(each).1) }
 }
 
 // Keeps each range that doesn't clash with an earlier one, and lists what every ID is shown as.
@@ -656,6 +666,7 @@ type PieceSize = Int where 1 <= it <= 300
 
 test "every viewer's stream matches a model, however the input arrives" (
   plans: Plans,
+  kept_lists: KeptLists,
   records: Records,
   ends_in_newline: Bool,
   piece_size: PieceSize,
@@ -669,7 +680,8 @@ test "every viewer's stream matches a model, however the input arrives" (
 
   with_tool(() => {
     install_maps(plans)
-    process = start_command("--maps maps --out out")
+    options = kept_lists.map(list => " --keep-users {list.map(id => "{id}").join(",")}").join("")
+    process = start_command("--maps maps --out out{options}")
     for piece in input.bytes.chunks(piece_size) {
       process.type_text(piece.utf8_lossy())
       scenarios.wait(10ms)
@@ -679,7 +691,7 @@ test "every viewer's stream matches a model, however the input arrives" (
     expect process.wait_for_exit(1m) == if garbled_count == 0 { 0 } else { 1 }
     expect garbled_count == 0 or process.stderr().starts_with("audit-rewrite: {garbled_count} user")
     for at, plan in plans {
-      shown = plan.sight()
+      shown = plan.sight(kept_lists.flatten())
       expected = records.map(record => record.text(shown)).join("\n") + ending
       expect read_file("out/v{at}.log") == expected
     }

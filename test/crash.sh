@@ -30,10 +30,11 @@ echo '500 0 2000' > maps/app.uid_map
 echo '7 1000 60000' > maps/app.gid_map
 awk 'BEGIN { for (n = 0; n < 70000; n++) print "auid=4294967295 uid=" n " euid=1000 gid=" n }' > records
 cat records records records records records > all
-"$PROGRAM" --maps maps --out expected all
+"$PROGRAM" --maps maps --out expected --keep-users 0,69999 all
+grep -q ' uid=69999 ' expected/web.log
 
 mkfifo pipe
-"$PROGRAM" --maps maps --out crashed < pipe 2> err &
+"$PROGRAM" --maps maps --out crashed --keep-users 0,69999 < pipe 2> err &
 program=$!
 exec 3> pipe
 cat records >&3

@@ -20,6 +20,13 @@ cmp expected many/large.log
 tr '\n' ' ' < records | "$PROGRAM" --maps maps --out long
 tr '\n' ' ' < expected | cmp - long/large.log
 
+# Every third ID is listed, in ten lists. Those that the map covers stay mapped.
+lists=$(for n in $(seq 0 30000 270000); do echo "--keep-users=$(seq -s , "$n" 3 $((n + 29999)))"; done)
+"$PROGRAM" --maps maps --out kept $lists records
+awk '{ split($5, original, "=") }
+  original[1] == "orig_uid" && original[2] % 3 == 0 { sub(/65534 orig_uid=/, "") }
+  { print }' expected | cmp - kept/large.log
+
 # The same IDs as groups, with the same map in the kernel's order, beside the viewer that has none.
 awk '{ print $2, $1, $3 }' maps/large.map > maps/groups.gid_map
 echo '0 0 4294967295' > maps/groups.uid_map

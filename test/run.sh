@@ -39,6 +39,17 @@ echo 'type=SYSCALL auid=4294967295 uid=100033 gid=200033 egid=0' > on_host
 expect_exit 0 "$PROGRAM" --maps kernel --out in_container on_host
 echo 'type=SYSCALL auid=4294967295 uid=33 gid=33 egid=65534 orig_egid=0' | diff - in_container/web.log
 
+# README.md's example of --keep-users. The list isn't taken for FILE, wherever it comes.
+echo 'type=SYSCALL auid=700001 uid=100033 euid=700002 gid=700001' > by_admin
+expect_exit 0 "$PROGRAM" --maps kernel --out kept --keep-users 700001,700003 by_admin
+echo 'type=SYSCALL auid=700001 uid=33 euid=65534 orig_euid=700002 gid=65534 orig_gid=700001' | diff - kept/web.log
+expect_exit 0 "$PROGRAM" --keep-users=700003 by_admin --keep-users 700001 --maps kernel --out kept_too
+diff -r kept kept_too
+
+expect_exit 2 "$PROGRAM" --maps kernel --out refused --keep-users 700001 --keep-users 700003,admin by_admin
+expect_text err '"700003,admin"'
+test ! -e refused
+
 # An output that is the input is left alone.
 expect_exit 3 "$PROGRAM" --maps maps --out views views/web.log
 diff -r views piped
