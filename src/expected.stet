@@ -1,5 +1,5 @@
 // What a viewer should read, as SPEC.md and NOTES.md define it. Only claims use this.
-import ./ids { IdKind, Maps, Range }
+import ./ids { IdKind, IdMap, KeptId, Maps, Range }
 import ./syntax { IdPlace }
 
 // Each line is a record, and is rewritten by itself.
@@ -82,6 +82,21 @@ proof fn leaves_groups_from(text: [u8], from: Int, at: Int, record_type: [u8], m
     leaves_groups_from(text, from, place.end, type_now, maps)
     leaves_groups_from(text, place.end, place.end, type_now, maps)
   }
+}
+
+// A listed ID that the viewer's own map has on neither side is shown as itself. Every other value
+// is shown just as it is by that map alone.
+pub proof fn keeps_only_listed(own: IdMap, listed: [KeptId], map: IdMap, name: [u8], held: [u8]) {
+  require ids.keeps(own.ranges, listed, map.ranges)
+  claim value(name, held, map.ranges)
+    == if ids.number_in(held) is some(id)
+        and id != 4_294_967_295
+        and listed.has(id)
+        and ids.is_free(own.ranges, id) {
+          signed_decimal(id)
+        } else {
+          value(name, held, own.ranges)
+        }
 }
 
 // No record is split or merged with another, whatever its fields hold.

@@ -147,31 +147,49 @@ fn IdMap.range_covering(self, id: Id) -> Range? {
 // a covered ID stays mapped, and a listed one is never mistaken for the user who's shown as it.
 pub fn IdMap.keeping(self, listed: [KeptId]) -> IdMap {
   claim keeps(@ranges, listed, result.ranges)
+  claim never panics
 
-  by_outside = @ranges.sorted_by(range => range.outside)
-  added = Set.of(listed)
-    .keys()
-    .filter(id => @range_covering(id) is none and not has_outside(by_outside, id))
-    .map(id => Range { inside: id, outside: id, count: 1 })
+  added = @free_among(listed).map(id => Range { inside: id, outside: id, count: 1 })
   IdMap.of((@ranges + added).sorted_by(range => range.inside))
     else panic("the added ranges overlap nothing")
 }
 
+fn IdMap.free_among(self, listed: [KeptId]) -> List<KeptId> {
+  claim every id: KeptId { result.has(id) == (listed.has(id) and is_free(@ranges, id)) }
+  claim result.all_distinct(id => id)
+
+  by_outside = @ranges.sorted_by(range => range.outside)
+  var free = Set<KeptId>()
+  for at, id in listed {
+    invariant every each: KeptId {
+      free.has(each) == (listed[..at].has(each) and is_free(@ranges, each))
+    }
+
+    if @range_covering(id) is none and not has_outside(by_outside, id) { free.add(id) }
+  }
+
+  free.keys()
+}
+
 fn has_outside(by_outside: [Range], id: Id) -> Bool {
+  proved require every j in 0..by_outside.size {
+    every i in 0..j {
+      by_outside[i].outside + by_outside[i].count <= by_outside[j].outside
+    }
+  }
+
+  claim result == any range in by_outside { range.outside <= id < range.outside + range.count }
+
   after = by_outside.partition_point(range => range.outside <= id)
   by_outside.get(after - 1) is some(nearest) and id - nearest.outside < nearest.count
 }
 
 // Whether `ranges` has those in `own`, one for each listed ID that's free, and no others.
 pub spec fn keeps(own: [Range], listed: [KeptId], ranges: [Range]) -> Bool {
-  every range: Range {
-    ranges.has(range)
-      == (own.has(range)
-        or (range.count == 1
-          and range.outside == range.inside
-          and listed.has(range.inside)
-          and is_free(own, range.inside)))
-  }
+  added =
+    listed.filter(id => is_free(own, id)).map(id => Range { inside: id, outside: id, count: 1 })
+  (every range in own + added { ranges.has(range) })
+    and every range in ranges { own.has(range) or added.has(range) }
 }
 
 // Whether no range covers `id`, or shows any ID as it.
@@ -194,7 +212,7 @@ pub proof fn has_one_view(map: IdMap, id: Id, first: View, second: View) {
   claim first == second
 }
 
-// One user is never mistaken for another.
+// One user is never mistaken for another, whether it's kept or is in a file's range.
 pub proof fn users_stay_distinct(map: IdMap, a: Id, b: Id, shown: Id, of_a: Range, of_b: Range) {
   require is_right(map.ranges, a, :mapped(shown, of_a))
   require is_right(map.ranges, b, :mapped(shown, of_b))

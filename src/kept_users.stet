@@ -33,6 +33,11 @@ pub fn parse(lists: [Text]) -> List<KeptId> {
 }
 
 fn parse_list(list: [u8]) -> List<KeptId>? {
+  claim (result is not none) == is_valid(list)
+  claim every id: KeptId {
+    if result is some(kept) { kept.has(id) == has_number(list, id) }
+  }
+
   var kept = List<KeptId>()
   for word in list.split_where(byte => byte == ',') {
     kept.push(try KeptId.of(try ids.parse_number(word)))
