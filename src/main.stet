@@ -4,6 +4,7 @@
 import cli
 import io
 import system
+import ./expected
 import ./kept_users { BadList }
 import ./library { BadMap, Library }
 import ./outputs
@@ -96,6 +97,8 @@ fn run(options: Options) -> Garbled {
     fail WriteError { cause }
   }
 
+  prove every viewer in all_viewers.all { expected.stream([], viewer.maps) == [] }
+  prove every stream in streams { stream.written.size == 0 }
   garbled_count = rewriting.rewrite_all(input, all_viewers, edit streams)
   for stream in streams {
     stream.sync() catch cause { fail WriteError { cause } }
