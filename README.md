@@ -5,7 +5,7 @@ Streams Linux audit records, and writes a copy for each viewer namespace with th
 ## Running it
 Build it with `stet build`, which needs Python 3.11 or later and a C compiler. That writes tmp/main, which needs the folder tmp/main.foreign beside it.
 
-    tmp/main --maps DIR --out DIR [FILE]
+    tmp/main --maps DIR --out DIR [--keep-users LIST] [FILE]
 
 It reads FILE, or else standard input, and writes each record as soon as it arrives. For each viewer in the maps folder, it creates NAMESPACE.log in the output folder.
 
@@ -38,7 +38,19 @@ A viewer has one user map, a `.uid_map` or a `.map`, and may have a `.gid_map` b
 |-|-|
 | is the unset login ID, 4294967295 | itself |
 | is covered by a range | CONTAINER plus its offset from HOST, or OUTSIDE plus its offset from INSIDE |
-| isn't covered | 65534, followed by the original in a field such as `orig_uid` or `orig_gid` |
+| isn't covered, but is a user's that `--keep-users` lists, and no range shows another user as that number | itself |
+| is any other | 65534, followed by the original in a field such as `orig_uid` or `orig_gid` |
+
+Use `--keep-users` for accounts that everyone knows by one number, and that the maps don't list. With the maps above,
+
+    echo 'type=SYSCALL auid=700001 uid=100033 euid=700002 gid=700001' | tmp/main --maps tmp/maps --out tmp/kept --keep-users 700001,700003
+    cat tmp/kept/web.log
+
+prints
+
+    type=SYSCALL auid=700001 uid=33 euid=65534 orig_euid=700002 gid=65534 orig_gid=700001
+
+LIST is decimal numbers from 0 to 4294967294, with commas between them and no spaces. If the option is repeated, the lists add up. A viewer's own map comes first, so that two users never read alike. Here, listing 33 would change nothing for web, where `uid=33` already means the host's 100033, and nor would listing 100033.
 
 | Exit code | Meaning |
 |-|-|
@@ -54,13 +66,15 @@ If a run stops partway with 2, 3 or 4, each stream holds the first records of th
 NOTES.md lists the user and group fields, and the smaller rules.
 
 ## How sure it is
-**Checked on every call.** Nothing is proved about the Python. The command reads the map files itself as well, and checks the library's ranges and each of its answers against them. A wrong one is never used. It's proved that:
+**Checked on every call.** Nothing is proved about the Python. The command reads the map files itself as well, and checks the library's ranges and each of its answers against them. For each user that a viewer keeps, it adds a range of one ID to that viewer's user map. A wrong answer is never used. It's proved that:
 - An answer passes exactly when it follows the table above.
 - Only one answer passes for an ID, so a restarted library can't give a different one.
-- No two IDs that one map covers are mapped to the same ID, and none to the unset ID. A range may map one to 65534, though (see NOTES.md).
+- No two IDs that one map covers or keeps are shown as the same ID, and none as the unset ID. One may be shown as 65534, though (see NOTES.md).
 
 **Proved.** If the command accepts its options and exits with 0 or 1, each viewer's file has been given the whole input, with every record once and in order, and with nothing changed but the user fields and, if it has a group map, the group fields. User fields follow the table above by that viewer's user map, and group fields by its group map, whatever maps the others have. That holds however the input arrives. src/expected.stet defines that text, and src/syntax.stet defines the fields. It's also proved that:
-- There's a viewer for each user map that the folder lists, and it has just the ranges in that file, read in that file's direction. It has a group map exactly when the folder lists one of its name, with the ranges in that.
+- There's a viewer for each user map that the folder lists, and it has just the ranges in that file, read in that file's direction, and those for the users that it keeps. It has a group map exactly when the folder lists one of its name, with the ranges in that.
+- `--keep-users` changes how a value is shown only if it's in a user field, and is a listed ID that the viewer's map has on neither side. Every such ID is shown as its own number.
+- A LIST is accepted exactly when it's as described above, and the listed IDs are just the numbers in the lists. No output is created unless every list is accepted.
 - No output is created if a namespace has two user maps, or a group map and no user map.
 - The command's own reading accepts a map exactly when it has nothing but ranges, comments and blank lines, and no two ranges overlap on either side. No output is created until every map has been accepted.
 - A field's ID is the number that its digits spell, and the library is asked about every such ID that's to be translated.
@@ -76,6 +90,7 @@ The proofs stop at the calls that read and write files. They take it that the in
 - Carrying on after a crash. test/crash.sh kills the real library between calls and during one, after changing and deleting the map files. test/faults.sh gives it bugs that crash it or make it wrong.
 - That a map which isn't a regular file, or a FILE that's a folder, is refused before anything is created.
 - Which exit code and message each problem gets, including 1 as against 0 and the count of fields in its message.
+- That each use of `--keep-users` on the command line gives one list.
 - That a record is written as soon as it arrives, and that the files survive a power cut after exit code 0.
 - That a viewer's files are named as above, and which ending goes with which kind of map, since the claims use the code's own definitions of those names.
 - That an output is never replaced, and that only its owner can read it.
