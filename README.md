@@ -61,36 +61,43 @@ LIST is decimal numbers from 0 to 4294967294, with commas between them and no sp
 | 4 | The library kept crashing, misread the maps or gave a wrong answer. |
 | 101 | The library crashed while the maps were first loaded or as it shut down, or the process that restarts it was killed. An internal error ends this way too. |
 
-If a run stops partway with 2, 3 or 4, each stream holds the first records of the input, whole and rightly rewritten. Some streams may have got further than others. A stream can only end in part of a record if the input does, the command is killed or loses power, or the disk refuses both a write and cutting it off again.
+If a run stops partway with 2, 3 or 4, each stream holds the first records of the input, whole and rightly rewritten, unless FILE was overwritten meanwhile. Some streams may have got further than others. A stream can only end in part of a record if the input does, the command is killed or loses power, or the disk refuses both a write and cutting it off again.
 
 NOTES.md lists the user and group fields, and the smaller rules.
 
 ## How sure it is
-**Checked on every call.** Nothing is proved about the Python. The command reads the map files itself as well, and checks the library's ranges and each of its answers against them. For each user that a viewer keeps, it adds a range of one ID to that viewer's user map. A wrong answer is never used. It's proved that:
-- An answer passes exactly when it follows the table above.
+**Checked on every call.** Nothing is proved about the Python. The command reads the map files itself as well, and checks the library's ranges and each of its answers against them and the kept users. A wrong answer is never used. It's proved that:
+- An answer passes exactly when it follows the table of IDs above.
 - Only one answer passes for an ID, so a restarted library can't give a different one.
 - No two IDs that one map covers or keeps are shown as the same ID, and none as the unset ID. One may be shown as 65534, though (see NOTES.md).
 
-**Proved.** If the command accepts its options and exits with 0 or 1, each viewer's file has been given the whole input, with every record once and in order, and with nothing changed but the user fields and, if it has a group map, the group fields. User fields follow the table above by that viewer's user map, and group fields by its group map, whatever maps the others have. That holds however the input arrives. src/expected.stet defines that text, and src/syntax.stet defines the fields. It's also proved that:
-- There's a viewer for each user map that the folder lists, and it has just the ranges in that file, read in that file's direction, and those for the users that it keeps. It has a group map exactly when the folder lists one of its name, with the ranges in that.
-- `--keep-users` changes how a value is shown only if it's in a user field, and is a listed ID that the viewer's map has on neither side. Every such ID is shown as its own number.
-- A LIST is accepted exactly when it's as described above, and the listed IDs are just the numbers in the lists. No output is created unless every list is accepted.
-- No output is created if a namespace has two user maps, or a group map and no user map.
-- The command's own reading accepts a map exactly when it has nothing but ranges, comments and blank lines, and no two ranges overlap on either side. No output is created until every map has been accepted.
-- A field's ID is the number that its digits spell, and the library is asked about every such ID that's to be translated.
-- A word such as `uid=7` is always rewritten unless it's inside a double-quoted value, and so is one such as `gid=7` for a viewer with a group map. A word with any other name never is, and no field is both a user's and a group's. For `id`, the proof only shows that the code follows the lists of record types in src/syntax.stet. That their names and numbers agree is only tested.
-- No record is split in two or merged with another.
-- No file is removed, except those that the run has just created, when it can't create the rest.
-- If the run stops early with an error, and isn't killed and doesn't panic, each file has been given the first of its records, whole and right. If a write itself fails, the command asks for the file to be cut back to just those.
+**Proved of the streams** (src/expected.stet defines their text):
+- If a run exits with 0 or 1, each viewer's file has been given every record, once and in order, however the input arrives. No record is split in two or merged with another.
+- Nothing changes but the user fields and, for a viewer with a group map, the group fields. Each ID in them follows the table of IDs, by that viewer's own user map or group map. No field is both a user's and a group's.
+- A field is rewritten only if its whole name is one that NOTES.md lists. A word such as `uid=7`, or `gid=7` with a group map, is always rewritten unless it's inside a double-quoted value. `id` also needs a `type=` before it, of a type that NOTES.md lists.
+- `--keep-users` changes only the user fields that hold a listed ID which is on neither side of the viewer's map. Each of those shows its own number.
+- If a run stops early with an error, each file has been given its first records, whole and right. If a write fails, the command asks for the file to be cut back to those. This doesn't cover a run that's killed or exits with 101.
 
-The proofs stop at the calls that read and write files. They take it that the input's bytes don't change as they're read, and that nobody else writes to the outputs. They don't say that a run succeeds.
+**Proved of the maps and options:**
+- There's a viewer for each user map in the folder. It's translated by just the ranges in its own files, and the users that it keeps.
+- The command's own reading accepts a map exactly when it has nothing but valid ranges, comments and blank lines, and no two ranges overlap on either side.
+- A LIST is accepted exactly when it's as described above, and the listed IDs are just the numbers in the lists.
+- No output is created if a map or a LIST is refused, or if a namespace has two user maps, or a group map and no user map.
+- No file is removed, except those that the run has just created, when it can't create the rest.
+
+**What the proofs leave out:**
+- They don't say that a run succeeds.
+- They take it that nobody else changes the input or the outputs. Records that are added to FILE during a run are left out, and overwriting FILE can repeat, drop or garble records. The exit code can still be 0.
+- They don't say that the listed fields (src/syntax.stet) are the only ones that hold an ID. Any other, such as `cap_frootid` or the `id` of a `CHGRP_ID` record, keeps the host's number.
+- They take the last line to be a whole record. If it was cut off in the middle of an ID, it can name the wrong user.
 
 **Only tested:**
 - That the library accepts valid maps and gives answers that pass, so that a good run does succeed. test/maps.py has it read generated map files.
-- Carrying on after a crash. test/crash.sh kills the real library between calls and during one, after changing and deleting the map files. test/faults.sh gives it bugs that crash it or make it wrong.
+- Carrying on after a crash. test/crash.sh kills the real library between calls and during one, after changing and deleting the map files. test/faults.sh gives it bugs that crash it or make it wrong. For now, one crash ends the run with exit code 4 if reloading takes over 10 seconds, as it can with 300 viewers and 18,000 kept users (see REVIEWS.md).
 - That a map which isn't a regular file, or a FILE that's a folder, is refused before anything is created.
 - Which exit code and message each problem gets, including 1 as against 0 and the count of fields in its message.
-- That each use of `--keep-users` on the command line gives one list.
+- Reading the command line, including that each use of `--keep-users` gives one list.
+- That a record's type means the same by number as by name.
 - That a record is written as soon as it arrives, and that the files survive a power cut after exit code 0.
-- That a viewer's files are named as above, and which ending goes with which kind of map, since the claims use the code's own definitions of those names.
+- That a viewer's files are named as above, and which ending goes with which kind of map.
 - That an output is never replaced, and that only its owner can read it.
