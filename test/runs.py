@@ -1,0 +1,117 @@
+"""Runs the built program on two records, so that a script can crash its library between them."""
+
+import os
+import pathlib
+import shutil
+import signal
+import subprocess
+import tempfile
+import time
+
+FIRST, SECOND = b"auid=700001 uid=100001\n", b"auid=700001 uid=100002\n"
+STREAM = b"auid=700001 uid=1\nauid=700001 uid=2\n"
+
+# This is added to a copy of the library, which then pauses at a stage if the maps folder asks it to.
+PAUSES = """
+import signal
+
+def pause_at(stage):
+    if os.path.exists(f"maps/pause_at_{stage}"):
+        os.kill(os.getpid(), signal.SIGSTOP)
+
+pause_at("start")
+"""
+
+PROGRAM = os.path.abspath("main")
+
+
+def copy_program():
+    shutil.copy(os.environ["PROGRAM"], PROGRAM)
+    shutil.copytree(os.environ["PROGRAM"] + ".foreign", "main.foreign")
+    [library] = pathlib.Path("main.foreign").glob("*/project/idmap.py")
+    library.write_text(library.read_text() + PAUSES)
+    shutil.rmtree(library.parent / "__pycache__", ignore_errors=True)
+
+
+def children(pid):
+    return [int(child) for child in subprocess.run(["pgrep", "-P", str(pid)], capture_output=True).stdout.split()]
+
+
+def state(pid):
+    """Returns T for a process that's paused, and none for one that has gone."""
+    try:
+        return pathlib.Path(f"/proc/{pid}/stat").read_text().rpartition(") ")[2][0]
+    except (FileNotFoundError, ProcessLookupError):
+        return None
+
+
+class Run:
+    """A run of the program, in a folder and a process group of its own."""
+
+    def __init__(self, viewers=1, kept=1):
+        self.folder = pathlib.Path(tempfile.mkdtemp(dir="."))
+        self.names = [f"c{number:04}" for number in range(viewers)]
+        (self.folder / "maps").mkdir()
+        for name in self.names:
+            (self.folder / "maps" / f"{name}.uid_map").write_text("0 100000 65536\n")
+
+        listed = ",".join(str(700001 + number) for number in range(kept))
+        command = [PROGRAM, "--maps", "maps", "--out", "out", "--keep-users", listed]
+        self.process = subprocess.Popen(
+            command, cwd=self.folder, stdin=subprocess.PIPE, stderr=subprocess.PIPE, bufsize=0, process_group=0
+        )
+
+    def __enter__(self):
+        return self
+
+    def __exit__(self, *_):
+        with self.process:
+            if self.process.poll() is None:
+                os.killpg(self.process.pid, signal.SIGKILL)
+
+    def wait_until(self, is_done):
+        deadline = time.monotonic() + 300
+        while not is_done():
+            assert self.process.poll() is None, f"it exited with {self.process.returncode}: {self.messages()}"
+            assert time.monotonic() < deadline, "gave up waiting"
+            time.sleep(0.02)
+
+    def messages(self):
+        return self.process.stderr.read().decode()
+
+    def streams(self):
+        return {path.stem: path.read_bytes() for path in self.folder.glob("out/*")}
+
+    def libraries(self):
+        """The program's child is the process that starts the library, and the library is that one's child."""
+        return [library for starter in children(self.process.pid) for library in children(starter)]
+
+    def send_first(self):
+        self.process.stdin.write(FIRST)
+        last = self.folder / "out" / f"{self.names[-1]}.log"
+        self.wait_until(lambda: last.exists() and last.stat().st_size > 0)
+
+    def send_second(self):
+        self.process.stdin.write(SECOND)
+        self.process.stdin.close()
+
+    def kill_library(self):
+        [library] = self.libraries()
+        os.kill(library, signal.SIGKILL)
+        self.wait_until(lambda: state(library) is None)
+
+    def ask_for_pause(self, stage):
+        (self.folder / "maps" / f"pause_at_{stage}").touch()
+
+    def wait_for_pause(self, stage):
+        self.wait_until(lambda: any(state(library) == "T" for library in self.libraries()))
+        (self.folder / "maps" / f"pause_at_{stage}").unlink()
+
+    def resume(self):
+        if self.process.poll() is None:
+            os.killpg(self.process.pid, signal.SIGCONT)
+
+    def expect_both_records(self):
+        code = self.process.wait(300)
+        assert code == 0, f"it exited with {code}: {self.messages()}"
+        assert self.streams() == dict.fromkeys(self.names, STREAM)
