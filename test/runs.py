@@ -11,15 +11,23 @@ import time
 FIRST, SECOND = b"auid=700001 uid=100001\n", b"auid=700001 uid=100002\n"
 STREAM = b"auid=700001 uid=1\nauid=700001 uid=2\n"
 
+MOMENTS = ["while idle", "in a lookup"]
+STAGES = ["start", "reload", "lookup"]
+
 # This is added to a copy of the library, which then pauses at a stage if the maps folder asks it to.
 PAUSES = """
 import signal
 
 def pause_at(stage):
     if os.path.exists(f"maps/pause_at_{stage}"):
-        os.kill(os.getpid(), signal.SIGSTOP)
+        signal.raise_signal(signal.SIGSTOP)
+
+def pausing(stage, method):
+    return lambda *given: pause_at(stage) or method(*given)
 
 pause_at("start")
+IdMap.__init__ = pausing("reload", IdMap.__init__)
+IdMap.translate = pausing("lookup", IdMap.translate)
 """
 
 PROGRAM = os.path.abspath("main")
@@ -100,12 +108,29 @@ class Run:
         os.kill(library, signal.SIGKILL)
         self.wait_until(lambda: state(library) is None)
 
+    def crash_at_second(self, moment, then_pause_at=None):
+        """Kills the library before it's asked about the second record, or as it looks that up."""
+        if moment == "in a lookup":
+            self.ask_for_pause("lookup")
+            self.send_second()
+            self.wait_for_pause("lookup")
+        if then_pause_at:
+            self.ask_for_pause(then_pause_at)
+        self.kill_library()
+        if moment == "while idle":
+            self.send_second()
+        if then_pause_at:
+            self.wait_for_pause(then_pause_at)
+
     def ask_for_pause(self, stage):
         (self.folder / "maps" / f"pause_at_{stage}").touch()
 
     def wait_for_pause(self, stage):
         self.wait_until(lambda: any(state(library) == "T" for library in self.libraries()))
         (self.folder / "maps" / f"pause_at_{stage}").unlink()
+
+    def pause_whole_job(self):
+        os.killpg(self.process.pid, signal.SIGSTOP)
 
     def resume(self):
         if self.process.poll() is None:
