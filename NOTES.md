@@ -9,7 +9,7 @@ An ID here is a user's, or a group's if I have a group map.
 2. An ID that a range covers is shown as that range's outside start plus its offset, so two users, or two groups, are never shown as the same mapped ID. In a `.uid_map` or a `.gid_map`, that start is the container's. This holds whatever `--keep-users` lists.
 3. An ID that no range covers is shown as the overflow ID, and I can still read the original in the record. But a user that `--keep-users` lists is shown as its own number, unless my map shows another user as that number.
 4. A map with overlapping ranges is refused before anything is written.
-5. A crash of the library changes nothing in what I read, even if a map file has changed since the run began.
+5. Once a run is writing records, one crash of the library changes nothing in what I read, however slow the restart, and even if a map file has changed since the run began.
 6. I get every record, once and in order, with nothing changed but its user fields and, if I have a group map, its group fields. Other viewers' maps make no difference.
 7. A user field is only ever translated by my user map, and a group field only by my group map, even where both hold the same number.
 8. `--keep-users` changes nothing in my stream but the user fields that hold a listed ID.
@@ -55,4 +55,4 @@ An ID here is a user's, or a group's if I have a group map.
 ### The library
 - A lookup that crashes the library is tried three times in all, and then the run stops with exit code 4.
 - A crash during the first load ends the run, before any input is read or output created.
-- A library that hangs is waited for, and every stream stalls with no message. Killing the Python process gets the run going again.
+- A library that hangs, in a lookup or as it restarts, is waited for however long it takes, and every stream stalls with no message. Killing the Python process gets the run going again.

@@ -15,9 +15,14 @@ pub port Library {
 
   Namespaces.load(maps: [Namespace]) -> Namespaces
 
-  Namespaces.translate(self, namespace: Str, kind: IdKind, ids: [Id]) readonly -> List<View>
-    guarded claim result.size == ids.size
-    guarded claim every i, view in result {
-      if view is :mapped(shown, range) { range.maps(ids[i], shown) }
+  // The first lookup after a crash waits for the restart. Without `within`, the runtime would only
+  // give that 10 seconds.
+  Namespaces.translate(self, namespace: Str, kind: IdKind, ids: [Id]) readonly within forever
+    -> List<View>
+    guarded claim if result is :ok(views) { views.size == ids.size }
+    guarded claim if result is :ok(views) {
+      every i, view in views {
+        if view is :mapped(shown, range) { range.maps(ids[i], shown) }
+      }
     }
 }

@@ -20,22 +20,26 @@ test "a map with overlapping ranges is refused" {
 test "each namespace has its own view" {
   namespaces = Namespaces.load(Library.read_maps(grants.readable("testdata/maps")))
   expect namespaces.translate("web", :user, [999, 1009, 1010, 4_294_967_295])
-    == [:mapped(100_999, system_users), :mapped(5009, people), :overflow, :unset]
-  expect namespaces.translate("db", :user, [999]) == [:overflow]
+    == :ok([:mapped(100_999, system_users), :mapped(5009, people), :overflow, :unset])
+  expect namespaces.translate("db", :user, [999]) == :ok([:overflow])
 }
 
 test "users and groups each have their own map" {
   namespaces = Namespaces.load(Library.read_maps(grants.readable("testdata/container")))
   users = Range { inside: 100_000, outside: 0, count: 65_536 }
   groups = Range { ..users, inside: 200_000 }
-  expect namespaces.translate("web", :user, [100_033, 200_033]) == [:mapped(33, users), :overflow]
-  expect namespaces.translate("web", :group, [100_033, 200_033]) == [:overflow, :mapped(33, groups)]
+  expect namespaces.translate("web", :user, [100_033, 200_033])
+    == :ok([:mapped(33, users), :overflow])
+  expect namespaces.translate("web", :group, [100_033, 200_033])
+    == :ok([:overflow, :mapped(33, groups)])
 }
 
 test "an answer that doesn't fit its range is stopped" {
   namespaces = Namespaces.load([])
   sim.allow_panics(1)
-  Library.translate.answer_next(each([:mapped(5002, people)], [:mapped(101_001, system_users)], []))
+  Library.translate.answer_next(
+    :ok(each([:mapped(5002, people)], [:mapped(101_001, system_users)], []))
+  )
   expect tasks.isolated(() => namespaces.translate("web", :user, [1001])) fails tasks.StopReport {
     reason: :panic,
     ..,

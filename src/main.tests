@@ -390,8 +390,8 @@ test "a wrong answer in mid-stream stops the run, and is never written" with sce
   with_tool(() => {
     // The viewers are asked in order of name, so db's answer is right and web's is wrong.
     expect run_with_fault_in_mid_stream(() => {
-      Library.translate.answer_next([:mapped(0, admin)])
-      Library.translate.answer_next([wrong])
+      Library.translate.answer_next(:ok([:mapped(0, admin)]))
+      Library.translate.answer_next(:ok([wrong]))
     }) == failure(4, "the map library failed: it gave a wrong answer for ID 1000 in web")
 
     expect read_file("out/db.log") == "uid=65534 orig_uid=1\nuid=0\n"
@@ -404,7 +404,7 @@ test "a lookup that's stopped in mid-stream is written once, or else not at all"
   sim.allow_panics(stops)
   with_tool(() => {
     ending = run_with_fault_in_mid_stream(
-      () => for _ in 0..stops { Library.translate.answer_next([:mapped(7, admin)]) }
+      () => for _ in 0..stops { Library.translate.answer_next(:ok([:mapped(7, admin)])) }
     )
 
     if stops < 3 {

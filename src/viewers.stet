@@ -185,10 +185,12 @@ fn Viewers.look_up(self, name: Str, kind: IdKind, map: IdMap, asked: [Id]) -> Ma
 }
 
 // A crash of the library is a panic here, and the next call restarts it. An answer that breaks a
-// guarded claim is a panic too. A lookup changes nothing, so it's safe to repeat.
+// guarded claim is a panic too, and one that doesn't fit its type is :malformed. A lookup changes
+// nothing, so it's safe to repeat.
 fn Viewers.ask_library(self, name: Str, kind: IdKind, asked: [Id]) -> List<View> {
   for _ in 0..max_attempts {
-    return tasks.isolated(() => @namespaces.translate(name, kind, asked)) catch _ { continue }
+    reply = tasks.isolated(() => @namespaces.translate(name, kind, asked)) catch _ { continue }
+    if reply is :ok(views) { return views }
   }
 
   fail LibraryFault { message: "it gave no usable answer for {name} in {max_attempts} attempts" }

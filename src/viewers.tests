@@ -1,5 +1,6 @@
 import sim
 import system { FakeDisk }
+import tasks
 import ./ids { Range }
 
 const people = Range { inside: 1000, outside: 5000, count: 10 }
@@ -129,7 +130,7 @@ test "a map that's replaced between the two readings is read again" {
 test "a wrong answer is refused, even one that fits the range that it names" {
   viewers = load_samples()
   made_up = Range { inside: 1000, outside: 0, count: 10 }
-  Library.translate.answer_next([each(View.overflow, :unset, :mapped(1, made_up))])
+  Library.translate.answer_next(:ok([each(View.overflow, :unset, :mapped(1, made_up))]))
   expect viewers.translate(viewers.all[1], [1001], []) fails LibraryFault {
     message: "it gave a wrong answer for ID 1001 in web",
   }
@@ -137,7 +138,7 @@ test "a wrong answer is refused, even one that fits the range that it names" {
 
 test "a group that the library looks up in the user map is refused" {
   viewers = load_container()
-  for _ in IdKind.all { Library.translate.answer_next([:mapped(33, web_users)]) }
+  for _ in IdKind.all { Library.translate.answer_next(:ok([:mapped(33, web_users)])) }
   expect viewers.translate(viewers.all[0], [100_033], [100_033]) fails LibraryFault {
     message: "it gave a wrong answer for group ID 100033 in web",
   }
@@ -147,7 +148,7 @@ test "a lookup that's stopped is tried three times in all" {
   viewers = load_samples()
   bad_answers = each(1, 2, 3)
   sim.allow_panics(bad_answers)
-  for _ in 0..bad_answers { Library.translate.answer_next([:mapped(5002, people)]) }
+  for _ in 0..bad_answers { Library.translate.answer_next(:ok([:mapped(5002, people)])) }
 
   if bad_answers < 3 {
     expect viewers.translate(viewers.all[1], [1001], []).users.values() == [:mapped(5001, people)]
@@ -156,6 +157,35 @@ test "a lookup that's stopped is tried three times in all" {
       message: "it gave no usable answer for web in 3 attempts",
     }
   }
+}
+
+test "an answer that doesn't fit its type is asked for again" {
+  viewers = load_samples()
+  Library.translate.answer_next(:malformed)
+  expect viewers.translate(viewers.all[1], [1001], []).users.values() == [:mapped(5001, people)]
+}
+
+// It takes ten years over each lookup, and then finds that nothing is covered.
+type SlowLibrary {}
+
+SlowLibrary is Library {
+  forward read_maps, load
+
+  fn translate(
+    self,
+    _all: Namespaces,
+    _name: Str,
+    _kind: IdKind,
+    asked: [Id],
+  ) -> Library.translate {
+    if tasks.sleep(24h * 3650) is not :woke { return :canceled }
+    :ok(asked.map(_ => View.overflow))
+  }
+}
+
+test "the library is waited for, however long it takes" with Library = SlowLibrary {} {
+  viewers = load_samples()
+  expect viewers.translate(viewers.all[0], [7], []).users.values() == [:overflow]
 }
 
 // `translate` fails on any wrong answer, so this tries the real library against the proved check.
