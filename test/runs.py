@@ -56,7 +56,7 @@ def state(pid):
 class Run:
     """A run of the program, in a folder and a process group of its own."""
 
-    def __init__(self, viewers=1, kept=1):
+    def __init__(self, viewers=1, kept=1, max_files=None):
         self.folder = pathlib.Path(tempfile.mkdtemp(dir="."))
         self.names = [f"c{number:04}" for number in range(viewers)]
         (self.folder / "maps").mkdir()
@@ -65,22 +65,29 @@ class Run:
 
         listed = ",".join(str(700001 + number) for number in range(kept))
         command = [PROGRAM, "--maps", "maps", "--out", "out", "--keep-users", listed]
+        if max_files:
+            command = ["sh", "-c", f'ulimit -n {max_files} && exec "$@"', "sh", *command]
+        self.unread, self.input = (open(end, mode, buffering=0) for end, mode in zip(os.pipe(), ["rb", "wb"]))
         self.process = subprocess.Popen(
-            command, cwd=self.folder, stdin=subprocess.PIPE, stderr=subprocess.PIPE, bufsize=0, process_group=0
+            command, cwd=self.folder, stdin=self.unread, stderr=subprocess.PIPE, process_group=0
         )
 
     def __enter__(self):
         return self
 
     def __exit__(self, *_):
-        with self.process:
-            if self.process.poll() is None:
+        self.input.close()
+        with self.process, self.unread:
+            if not self.has_ended():
                 os.killpg(self.process.pid, signal.SIGKILL)
 
+    def has_ended(self):
+        return self.process.poll() is not None
+
     def wait_until(self, is_done):
+        """It also returns if the run ends."""
         deadline = time.monotonic() + 300
-        while not is_done():
-            assert self.process.poll() is None, f"it exited with {self.process.returncode}: {self.messages()}"
+        while not (self.has_ended() or is_done()):
             assert time.monotonic() < deadline, "gave up waiting"
             time.sleep(0.02)
 
@@ -95,13 +102,13 @@ class Run:
         return [library for starter in children(self.process.pid) for library in children(starter)]
 
     def send_first(self):
-        self.process.stdin.write(FIRST)
+        self.input.write(FIRST)
         last = self.folder / "out" / f"{self.names[-1]}.log"
         self.wait_until(lambda: last.exists() and last.stat().st_size > 0)
 
     def send_second(self):
-        self.process.stdin.write(SECOND)
-        self.process.stdin.close()
+        self.input.write(SECOND)
+        self.input.close()
 
     def kill_library(self):
         [library] = self.libraries()
@@ -127,16 +134,24 @@ class Run:
 
     def wait_for_pause(self, stage):
         self.wait_until(lambda: any(state(library) == "T" for library in self.libraries()))
+        assert not self.has_ended(), f"it exited with {self.process.returncode}: {self.messages()}"
         (self.folder / "maps" / f"pause_at_{stage}").unlink()
 
     def pause_whole_job(self):
         os.killpg(self.process.pid, signal.SIGSTOP)
 
     def resume(self):
-        if self.process.poll() is None:
+        if not self.has_ended():
             os.killpg(self.process.pid, signal.SIGCONT)
 
     def expect_both_records(self):
         code = self.process.wait(300)
         assert code == 0, f"it exited with {code}: {self.messages()}"
         assert self.streams() == dict.fromkeys(self.names, STREAM)
+
+    def expect_refusal(self):
+        """The run has to have read no input, and left no stream behind."""
+        code, messages = self.process.wait(300), self.messages()
+        assert code == 3 and "too many files are open" in messages, f"it exited with {code}: {messages}"
+        self.input.close()
+        assert (self.unread.read(), self.streams()) == (FIRST, {})

@@ -1,0 +1,33 @@
+#!/usr/bin/env python3
+"""Kills the real library once, near the limit on open files.
+
+Either every stream has to get both records, or the run has to have been refused at the start.
+"""
+
+import unittest
+
+from runs import Run, copy_program
+
+
+def carries_on(viewers, max_files):
+    """Returns false if the run is refused."""
+    with Run(viewers, max_files=max_files) as run:
+        run.send_first()
+        if run.has_ended():
+            run.expect_refusal()
+            return False
+        run.crash_at_second("while idle")
+        run.expect_both_records()
+        return True
+
+
+class OpenFiles(unittest.TestCase):
+    def test_viewers_just_under_the_usual_limit(self):
+        carries_on(1010, max_files=1024)
+        self.assertTrue(carries_on(1008, max_files=1024))
+        self.assertFalse(carries_on(1013, max_files=1024))
+
+
+if __name__ == "__main__":
+    copy_program()
+    unittest.main()
