@@ -54,9 +54,12 @@ def state(pid):
 
 
 class Run:
-    """A run of the program, in a folder and a process group of its own."""
+    """A run of the program, in a folder and a process group of its own.
 
-    def __init__(self, viewers=1, kept=1, max_files=None):
+    The records go to its standard input, or to the same pipe as a FILE if `names_input`.
+    """
+
+    def __init__(self, viewers=1, kept=1, max_files=None, names_input=False):
         self.folder = pathlib.Path(tempfile.mkdtemp(dir="."))
         self.names = [f"c{number:04}" for number in range(viewers)]
         (self.folder / "maps").mkdir()
@@ -65,6 +68,8 @@ class Run:
 
         listed = ",".join(str(700001 + number) for number in range(kept))
         command = [PROGRAM, "--maps", "maps", "--out", "out", "--keep-users", listed]
+        if names_input:
+            command.append("/dev/stdin")
         if max_files:
             command = ["sh", "-c", f'ulimit -n {max_files} && exec "$@"', "sh", *command]
         self.unread, self.input = (open(end, mode, buffering=0) for end, mode in zip(os.pipe(), ["rb", "wb"]))
