@@ -56,10 +56,11 @@ def state(pid):
 class Run:
     """A run of the program, in a folder and a process group of its own.
 
-    The records go to its standard input, or to the same pipe as a FILE if `names_input`.
+    Its standard input is a pipe, or else a file that has both records, and then the library pauses in
+    its first lookup. With `names_input`, that pipe or file is given as FILE.
     """
 
-    def __init__(self, viewers=1, kept=1, max_files=None, names_input=False):
+    def __init__(self, viewers=1, kept=1, max_files=None, from_file=False, names_input=False):
         self.folder = pathlib.Path(tempfile.mkdtemp(dir="."))
         self.names = [f"c{number:04}" for number in range(viewers)]
         (self.folder / "maps").mkdir()
@@ -72,7 +73,11 @@ class Run:
             command.append("/dev/stdin")
         if max_files:
             command = ["sh", "-c", f'ulimit -n {max_files} && exec "$@"', "sh", *command]
-        self.unread, self.input = (open(end, mode, buffering=0) for end, mode in zip(os.pipe(), ["rb", "wb"]))
+        ends = [self.folder / "records"] * 2 if from_file else os.pipe()
+        self.input, self.unread = open(ends[1], "wb", buffering=0), open(ends[0], "rb", buffering=0)
+        if from_file:
+            self.input.write(FIRST + SECOND)
+            self.ask_for_pause("lookup")
         self.process = subprocess.Popen(
             command, cwd=self.folder, stdin=self.unread, stderr=subprocess.PIPE, process_group=0
         )
@@ -137,8 +142,11 @@ class Run:
     def ask_for_pause(self, stage):
         (self.folder / "maps" / f"pause_at_{stage}").touch()
 
+    def is_paused(self):
+        return any(state(library) == "T" for library in self.libraries())
+
     def wait_for_pause(self, stage):
-        self.wait_until(lambda: any(state(library) == "T" for library in self.libraries()))
+        self.wait_until(self.is_paused)
         assert not self.has_ended(), f"it exited with {self.process.returncode}: {self.messages()}"
         (self.folder / "maps" / f"pause_at_{stage}").unlink()
 
@@ -159,4 +167,4 @@ class Run:
         code, messages = self.process.wait(300), self.messages()
         assert code == 3 and "too many files are open" in messages, f"it exited with {code}: {messages}"
         self.input.close()
-        assert (self.unread.read(), self.streams()) == (FIRST, {})
+        assert self.unread.read().startswith(FIRST) and self.streams() == {}
