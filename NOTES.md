@@ -9,7 +9,7 @@ An ID here is a user's, or a group's if I have a group map.
 2. An ID that a range covers is shown as that range's outside start plus its offset, so two users, or two groups, are never shown as the same mapped ID. In a `.uid_map` or a `.gid_map`, that start is the container's. This holds whatever `--keep-users` lists.
 3. An ID that no range covers is shown as the overflow ID, and I can still read the original in the record. But a user that `--keep-users` lists is shown as its own number, unless my map shows another user as that number.
 4. A map with overlapping ranges is refused before anything is written.
-5. Once a run is writing records, one crash of the library changes nothing in what I read, however slow the restart, and even if a map file has changed since the run began.
+5. Once a run is writing records, one crash of the library changes nothing in what I read, however slow the restart and however many viewers there are, and even if a map file has changed since the run began.
 6. I get every record, once and in order, with nothing changed but its user fields and, if I have a group map, its group fields. Other viewers' maps make no difference.
 7. A user field is only ever translated by my user map, and a group field only by my group map, even where both hold the same number.
 8. `--keep-users` changes nothing in my stream but the user fields that hold a listed ID.
@@ -49,6 +49,7 @@ An ID here is a user's, or a group's if I have a group map.
 
 ### Input and output
 - An output file is never replaced or added to. If one exists, the run is refused. New ones can only be read by their owner.
+- Each viewer takes an open file, and a few more are kept free for restarting the library. If the hard limit doesn't allow them all, the run is refused with exit code 3, with no input read and no stream left behind. A limit of 1,024 allows 1,004 to 1,008 viewers, depending on the input and on how quickly the maps load.
 - A FILE that can't be opened, or is a folder, is refused before any output is created. If reading fails later, or standard input can't be read, the outputs stay, even if they're empty.
 - FILE is read up to the size that it had when the run began. To follow a growing log, pipe it in.
 

@@ -57,7 +57,7 @@ LIST is decimal numbers from 0 to 4294967294, with commas between them and no sp
 | 0 | Every record was rewritten. |
 | 1 | Every record was written, but some user field held something other than an ID. Group fields count too, if any viewer has a `.gid_map`. |
 | 2 | An option or a map was refused, a namespace had two user maps or only a group map, the input couldn't be read, or the library couldn't start. |
-| 3 | An output already exists, or couldn't be written. |
+| 3 | An output already exists or couldn't be written, or there are too many viewers for the limit on open files. |
 | 4 | The library kept crashing, misread the maps or gave a wrong answer. |
 | 101 | The library crashed while the maps were first loaded or as it shut down, or the process that restarts it was killed. An internal error ends this way too. |
 
@@ -93,7 +93,7 @@ NOTES.md lists the user and group fields, and the smaller rules.
 
 **Only tested:**
 - That the library accepts valid maps and gives answers that pass, so that a good run does succeed. test/maps.py has it read generated map files.
-- Carrying on after a crash. test/crash.sh kills the real library between calls and during one, after changing and deleting the map files. test/faults.sh gives it bugs that crash it or make it wrong. test/slow_restart.py pauses it at each stage of a restart, and has it reload 300 viewers with 18,000 kept users.
+- Carrying on after a crash. test/crash.sh kills the real library between calls and during one, after changing and deleting the map files. test/faults.sh gives it bugs that crash it or make it wrong. test/slow_restart.py pauses it at each stage of a restart, and has it reload 300 viewers with 18,000 kept users. test/open_files.py kills it with every number of viewers up to a limit on open files.
 - That a map which isn't a regular file, or a FILE that's a folder, is refused before anything is created.
 - Which exit code and message each problem gets, including 1 as against 0 and the count of fields in its message.
 - Reading the command line, including that each use of `--keep-users` gives one list.

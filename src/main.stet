@@ -24,7 +24,7 @@ Options is cli.Cli {
 }
 
 // Nothing is written until every map has been accepted.
-claim before outputs.create(_, _) { Viewers.load returned _ }
+claim before outputs.create(_, _, _) { Viewers.load returned _ }
 
 // The maps are only read as the run begins, so a later change to one can't affect a record.
 claim before Library.read_maps(_) { not outputs.create called }
@@ -51,6 +51,13 @@ fn report(problem: Problem, message: Str) -> u8 {
 // A folder can be opened, and would only fail at the first read, once the outputs exist.
 fn refuse_folder(path: Path) {
   if io.stat(path)?.kind is some(:folder) { fail io.error(path, :is_folder) }
+}
+
+// How many descriptors the run may need once its streams are open. The runtime takes three for a
+// thread of its own, and two more to restart the library. A file on standard input takes one at its
+// first read. Stet documents none of that, so test/open_files.py checks it.
+fn spare_descriptors(options: Options, input: io.Reader) -> Size {
+  if options.file is none and input.size() is not none { 6 } else { 5 }
 }
 
 // How many fields held something other than an ID, and whether group fields were counted.
@@ -93,6 +100,7 @@ fn run(options: Options) -> Garbled {
   var streams = outputs.create(
     options.out.path(),
     all_viewers.all.map(viewer => viewer.name),
+    spare: spare_descriptors(options, input),
   ) catch cause {
     fail WriteError { cause }
   }

@@ -9,8 +9,10 @@ pub type Stream { pub readonly file: io.File, pub readonly written: ProofOnly<Li
   claim @size == @written.size
 
 // Creates NAME.log for each name, or else none of them. No file is ever replaced, since it may be
-// the input, or the only copy of an earlier run's records.
-pub fn create(path: Path, names: [Text]) -> List<Stream> {
+// the input, or the only copy of an earlier run's records. It also fails unless `spare` more files
+// could then be opened.
+pub fn create(path: Path, names: [Text], spare: Size) -> List<Stream> {
+  require spare >= 1
   claim if succeeds { result.size == names.size }
   claim if succeeds { are_new_streams(path, names, result) }
 
@@ -24,7 +26,9 @@ pub fn create(path: Path, names: [Text]) -> List<Stream> {
     io.Folder.sync,
   ]
 
+  // The folder and its copies hold the spare descriptors until every stream has its own.
   folder = io.Folder.open_or_create(path)
+  _copies = List.filled_by(spare - 1, _ => io.Folder.open_or_create(path))
   var streams = List<Stream>()
   for at, name in names {
     file = folder.create_new(file_name(name), replacing: none, mode: file_mode) catch e {
