@@ -291,6 +291,39 @@ test "a garbled ID is reported, and doesn't stop the stream" with scenarios {
   })
 }
 
+const cut_off = "the input doesn't end with a newline, so its last record may be cut off"
+
+test "a last line with no newline is written, and reported" with scenarios {
+  arguments = "--maps testdata/rootless --out out{each("", " log")}"
+  with_tool(() => {
+    input = "type=SYSCALL uid=100033\ntype=SYSCALL uid=1000"
+    scenarios.write_file("log", input)
+    expect run_command(arguments, input: input) == failure(1, cut_off)
+    expect read_file("out/web.log") == "type=SYSCALL uid=34\ntype=SYSCALL uid=0"
+  })
+}
+
+test "a garbled ID is reported beside a record that's cut off" with scenarios {
+  with_tool(() => {
+    input = "type=SYSCALL uid=root\ntype=SYSCALL uid=100033 comm=\"ngi"
+    expect run_command("--maps testdata/container --out out", input: input) == failure(
+      1,
+      "1 user or group field held something other than an ID, and became the overflow ID\n"
+        + "audit-rewrite: {cut_off}",
+    )
+    expect read_file("out/web.log")
+      == "type=SYSCALL uid=65534 orig_uid=root\ntype=SYSCALL uid=33 comm=\"ngi"
+  })
+}
+
+test "another failure keeps its exit code when the last record is cut off" with scenarios {
+  with_tool(() => {
+    Library.translate.answer_next(:ok([:unset]))
+    expect run_command(command, input: "uid=1")
+      == failure(4, "the map library failed: it gave a wrong answer for ID 1 in db")
+  })
+}
+
 test "a record is written as soon as it's whole, and no sooner" with scenarios {
   with_tool(() => {
     process = start_command(command)
