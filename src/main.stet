@@ -119,6 +119,12 @@ fn main() -> u8 {
   // Apart from --help and the like, it only exits with 0 or 1 after a whole run.
   claim if result <= 1 { run returned _ or cli.read failed }
   claim if run called and result <= 1 { run returned _ }
+
+  // With exit code 0, no stream ends partway through a line.
+  claim if result == 0 {
+    every outputs.Stream.add(_, text) returned _ { expected.is_whole_records(text) }
+  }
+
   claim before run(given) {
     any cli.read<Options>(_, _, _, _, _) returned parsed { parsed == given }
   }

@@ -333,7 +333,7 @@ test "a record is written as soon as it's whole, and no sooner" with scenarios {
     process.type_text("1\nuid=2")
     expect becomes_true(5s, () => read_file("out/web.log") == "uid=100001\nuid=5001\n")
     process.close_input()
-    expect process.wait_for_exit(5s) == 0
+    expect process.wait_for_exit(5s) == 1
     expect read_file("out/web.log") == "uid=100001\nuid=5001\nuid=100002"
   })
 }
@@ -513,7 +513,9 @@ test "matches a simple model" (words: List<(Name, Number, Ending)>) with scenari
   }
 
   with_tool(() => {
-    expect run_command(command, input: input) == CommandResult {}
+    is_whole = input.is_empty() or input.ends_with("\n")
+    expect run_command(command, input: input)
+      == if is_whole { CommandResult {} } else { failure(1, cut_off) }
     expect read_file("out/web.log") == expected
   })
 }
@@ -721,7 +723,9 @@ test "every viewer's stream matches a model, however the input arrives" (
     }
 
     process.close_input()
-    expect process.wait_for_exit(1m) == if garbled_count == 0 { 0 } else { 1 }
+    is_cut_off = not ends_in_newline and not records.is_empty()
+    expect process.wait_for_exit(1m) == if garbled_count == 0 and not is_cut_off { 0 } else { 1 }
+    expect process.stderr().contains(cut_off) == is_cut_off
     expect garbled_count == 0 or process.stderr().starts_with("audit-rewrite: {garbled_count} user")
     for at, plan in plans {
       shown = plan.sight(kept_lists.flatten())

@@ -17,7 +17,11 @@ awk 'BEGIN {
 cat records | "$PROGRAM" --maps maps --out many
 cmp expected many/large.log
 
-tr '\n' ' ' < records | "$PROGRAM" --maps maps --out long
+# It has no newline at its end, so it may be cut off.
+code=0
+tr '\n' ' ' < records | "$PROGRAM" --maps maps --out long 2> err || code=$?
+test "$code" = 1
+grep -q 'cut off' err
 tr '\n' ' ' < expected | cmp - long/large.log
 
 # Every third ID is listed, in ten lists. Those that the map covers stay mapped.
