@@ -31,6 +31,11 @@ pub fn create(path: Path, names: [Text], spare: Size) -> List<Stream> {
   _copies = List.filled_by(spare - 1, _ => io.Folder.open_or_create(path))
   var streams = List<Stream>()
   for at, name in names {
+    invariant streams.size == at
+    invariant every i, stream in streams {
+      stream.written.size == 0 and stream.file.name == folder.name_of(file_name(names[i]))
+    }
+
     file = folder.create_new(file_name(name), replacing: none, mode: file_mode) catch e {
       streams.clear()  // Removing a file takes a descriptor, and those may be what ran out.
       for created in names[..at] { folder.remove(file_name(created)) }
