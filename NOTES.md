@@ -13,6 +13,7 @@ An ID here is a user's, or a group's if I have a group map.
 6. I get every record, once and in order, with nothing changed but its user fields and, if I have a group map, its group fields. Other viewers' maps make no difference.
 7. A user field is only ever translated by my user map, and a group field only by my group map, even where both hold the same number.
 8. `--keep-users` changes nothing in my stream but the user fields that hold a listed ID.
+9. Exit code 0 means that my stream doesn't end partway through a line.
 
 ## Other rules
 ### Maps
@@ -35,7 +36,7 @@ An ID here is a user's, or a group's if I have a group map.
 - The lists are checked before the maps are read, and the message quotes the first one that's refused.
 
 ### Records
-- A record is one line of Linux audit text. It needn't be UTF-8. A last line with no newline is a record too, even if it was cut off in the middle of an ID.
+- A record is one line of Linux audit text. It needn't be UTF-8. A last line with no newline is written as a record too, with none added. Since it may have been cut off in the middle of an ID, the run says so and exits with 1, after any message about garbled fields. A run that fails in another way only reports that failure.
 - The user fields are `uid`, `auid`, `euid`, `suid`, `fsuid`, `old-auid`, `sauid`, `ouid`, `oauid`, `iuid`, `inode_uid` and `obj_uid`. So is `id`, in records of the types `USER_*`, `ADD_USER`, `DEL_USER`, `CHUSER_ID`, `ACCT_LOCK` and `ACCT_UNLOCK`.
 - The group fields are `gid`, `egid`, `sgid`, `fsgid`, `ogid`, `igid`, `inode_gid`, `obj_gid` and `new_gid`. So is `id`, in records of the types `ADD_GROUP`, `DEL_GROUP` and `GRP_MGMT`.
 - A record's type alone decides whose `id` is, whether it's given by name or by number, as in the kernel's `type=1112`. So in a `USER_*` record it's a user's, even after `op=adding group`.

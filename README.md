@@ -55,7 +55,7 @@ LIST is decimal numbers from 0 to 4294967294, with commas between them and no sp
 | Exit code | Meaning |
 |-|-|
 | 0 | Every record was rewritten. |
-| 1 | Every record was written, but some user field held something other than an ID. Group fields count too, if any viewer has a `.gid_map`. |
+| 1 | Every record was written, but some user field held something other than an ID, or the input didn't end with a newline, so its last record may be cut off. Group fields count too, if any viewer has a `.gid_map`. |
 | 2 | An option or a map was refused, a namespace had two user maps or only a group map, the input couldn't be read, or the library couldn't start. |
 | 3 | An output already exists or couldn't be written, or there are too many viewers for the limit on open files. |
 | 4 | The library kept crashing, misread the maps or gave a wrong answer. |
@@ -76,6 +76,7 @@ NOTES.md lists the user and group fields, and the smaller rules.
 - Nothing changes but the user fields and, for a viewer with a group map, the group fields. Each ID in them follows the table of IDs, by that viewer's own user map or group map. No field is both a user's and a group's.
 - A field is rewritten only if its whole name is one that NOTES.md lists. A word such as `uid=7`, or `gid=7` with a group map, is always rewritten unless it's inside a double-quoted value. `id` also needs a `type=` before it, of a type that NOTES.md lists.
 - `--keep-users` changes only the user fields that hold a listed ID which is on neither side of the viewer's map. Each of those shows its own number.
+- If a run exits with 0, no stream has been given part of a line.
 - If a run stops early with an error, each file has been given its first records, whole and right. If a write fails, the command asks for the file to be cut back to those. This doesn't cover a run that's killed or exits with 101.
 
 **Proved of the maps and options:**
@@ -89,7 +90,7 @@ NOTES.md lists the user and group fields, and the smaller rules.
 - They don't say that a run succeeds.
 - They take it that nobody else changes the input or the outputs. Records that are added to FILE during a run are left out, and overwriting FILE can repeat, drop or garble records. The exit code can still be 0.
 - They don't say that the listed fields (src/syntax.stet) are the only ones that hold an ID. Any other, such as `cap_frootid` or the `id` of a `CHGRP_ID` record, keeps the host's number.
-- They take the last line to be a whole record. If it was cut off in the middle of an ID, it can name the wrong user.
+- A last line with no newline is rewritten as if it were whole. If it was cut off in the middle of an ID, it can name the wrong user, so heed exit code 1.
 
 **Only tested:**
 - That the library accepts valid maps and gives answers that pass, so that a good run does succeed. test/maps.py has it read generated map files.

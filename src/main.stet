@@ -8,7 +8,7 @@ import ./expected
 import ./kept_users { BadList }
 import ./library { BadMap, Library }
 import ./outputs
-import ./rewriting { WriteError }
+import ./rewriting { Flaws, WriteError }
 import ./viewers { LibraryFault, Viewers }
 
 // Rewrites the user and group IDs in audit records for each viewer namespace.
@@ -37,11 +37,11 @@ claim never uses outputs.Stream.add except [rewriting.rewrite_all]
 // Nothing else can use up any of the input.
 claim never uses Stdin except [io.reader_or_stdin, rewriting.rewrite_all]
 
-table Problem | exit_code: u8 {
-  garbled_ids | 1
-  bad_input   | 2
-  lost_output | 3
-  library     | 4
+table Problem  | exit_code: u8 {
+  flawed_input | 1
+  bad_input    | 2
+  lost_output  | 3
+  library      | 4
 }
 
 fn report(problem: Problem, message: Str) -> u8 {
@@ -60,10 +60,10 @@ fn spare_descriptors(options: Options, input: io.Reader) -> Size {
   if options.file is none and input.size() is not none { 6 } else { 5 }
 }
 
-// How many fields held something other than an ID, and whether group fields were counted.
-data Garbled { count: Int, includes_groups: Bool }
+// What was wrong with the input, and whether group fields were counted.
+data Outcome { flaws: Flaws, includes_groups: Bool }
 
-fn run(options: Options) -> Garbled {
+fn run(options: Options) -> Outcome {
   // The input that was named is rewritten for the viewers in --maps, each to its own file in --out.
   claim before rewriting.rewrite_all(input, _, _) {
     any io.reader_or_stdin(path) returned opened {
@@ -88,6 +88,7 @@ fn run(options: Options) -> Garbled {
     outputs.are_new_streams(options.out.path(), given.all.map(viewer => viewer.name), streams)
   }
 
+  claim if succeeds and not result.flaws.is_cut_off { rewriting.has_added_whole_records() }
   claim io.reader_or_stdin.calls.size <= 1
   claim if succeeds {
     rewriting.rewrite_all returned _ and outputs.Stream.sync never failed
@@ -107,12 +108,12 @@ fn run(options: Options) -> Garbled {
 
   prove every viewer in all_viewers.all { expected.stream([], viewer.maps) == [] }
   prove every stream in streams { stream.written.size == 0 }
-  garbled_count = rewriting.rewrite_all(input, all_viewers, edit streams)
+  flaws = rewriting.rewrite_all(input, all_viewers, edit streams)
   for stream in streams {
     stream.sync() catch cause { fail WriteError { cause } }
   }
 
-  Garbled { count: garbled_count, includes_groups: all_viewers.has_group_map() }
+  Outcome { flaws, includes_groups: all_viewers.has_group_map() }
 }
 
 fn main() -> u8 {
@@ -121,16 +122,14 @@ fn main() -> u8 {
   claim if run called and result <= 1 { run returned _ }
 
   // With exit code 0, no stream ends partway through a line.
-  claim if result == 0 {
-    every outputs.Stream.add(_, text) returned _ { expected.is_whole_records(text) }
-  }
+  claim if result == 0 { rewriting.has_added_whole_records() }
 
   claim before run(given) {
     any cli.read<Options>(_, _, _, _, _) returned parsed { parsed == given }
   }
 
   options = cli.read<Options>("audit-rewrite") catch e { return cli.report(e) }
-  garbled = run(options) catch e {
+  outcome = run(options) catch e {
     return match e {
       BadList(bad) => report(:bad_input, "--keep-users \"{bad.list}\": {kept_users.advice}")
       BadMap(bad) => report(:bad_input, "{options.maps}: {bad.message}")
@@ -140,8 +139,20 @@ fn main() -> u8 {
     }
   }
 
-  if garbled.count == 0 { return 0 }
-  whose = if garbled.includes_groups { "user or group" } else { "user" }
-  fields = garbled.count.with_noun("{whose} field", "{whose} fields")
-  report(:garbled_ids, "{fields} held something other than an ID, and became the overflow ID")
+  var exit_code: u8 = 0
+  if outcome.flaws.garbled_count > 0 {
+    whose = if outcome.includes_groups { "user or group" } else { "user" }
+    fields = outcome.flaws.garbled_count.with_noun("{whose} field", "{whose} fields")
+    exit_code =
+      report(:flawed_input, "{fields} held something other than an ID, and became the overflow ID")
+  }
+
+  if outcome.flaws.is_cut_off {
+    exit_code = report(
+      :flawed_input,
+      "the input doesn't end with a newline, so its last record may be cut off",
+    )
+  }
+
+  exit_code
 }

@@ -10,8 +10,12 @@ import ./viewers { Viewer, Viewers }
 
 pub data WriteError { cause: io.Error }
 
-// Each viewer has the stream in the same position. Returns how many fields were garbled.
-pub fn rewrite_all(take input: io.Reader, viewers: Viewers, edit streams: [Stream]) -> Int {
+// What was wrong with an input that has been written in full. `garbled_count` is how many fields
+// held something other than an ID, and `is_cut_off` is whether the last line had no newline.
+pub data Flaws { garbled_count: Int, is_cut_off: Bool }
+
+// Each viewer has the stream in the same position.
+pub fn rewrite_all(take input: io.Reader, viewers: Viewers, edit streams: [Stream]) -> Flaws {
   proved require input.position() == 0 and input.end == system.no_limit
   proved require have_got([], viewers.all, streams)
 
@@ -25,12 +29,23 @@ pub fn rewrite_all(take input: io.Reader, viewers: Viewers, edit streams: [Strea
     if io.holds(old input.name, contents) { have_started(contents, viewers.all, streams) }
   }
 
+  // A last line with no newline is always noticed, and nothing else is taken for one.
+  claim every contents: List<u8> {
+    if succeeds and io.holds(old input.name, contents) {
+      result.is_cut_off == not expected.is_whole_records(contents)
+    }
+  }
+
+  // Otherwise only whole lines were written, even if the input changed meanwhile.
+  claim if succeeds and not result.is_cut_off { has_added_whole_records() }
+
   // Unless someone has a group map, a group field is just text, and so can't be garbled.
   with_groups = viewers.has_group_map()
   var garbled_count = 0
   loop {
     invariant input.name == old input.name and input.end == system.no_limit
     invariant streams.size == viewers.all.size
+    invariant has_added_whole_records()
     invariant every contents: List<u8> {
       if io.holds(input.name, contents) {
         input.position() <= contents.size
@@ -56,9 +71,13 @@ pub fn rewrite_all(take input: io.Reader, viewers: Viewers, edit streams: [Strea
 
     if size > 0 { write_batch(batch, viewers, edit streams) }
     garbled_count += batch.garbled_count()
-    if not batch.text.ends_with("\n") { return garbled_count }
+    if not batch.text.ends_with("\n") { return Flaws { garbled_count, is_cut_off: size > 0 } }
     input.skip(size)
   }
+}
+
+pub spec fn has_added_whole_records() -> Bool {
+  every Stream.add(_, text) returned _ { expected.is_whole_records(text) }
 }
 
 spec fn have_got(text: [u8], all: [Viewer], streams: [Stream]) -> Bool {
@@ -110,9 +129,12 @@ fn write_batch(batch: Batch, viewers: Viewers, edit streams: [Stream]) {
       or (fails and streams[at].written == (old streams)[at].written)
   }
 
+  claim if expected.is_whole_records(batch.text) { has_added_whole_records() }
+
   user_ids = batch.ids_of(:user)
   group_ids = batch.ids_of(:group)
   for at, viewer in viewers.all {
+    proof if expected.is_whole_records(batch.text) { expected.joins(batch.text, [], viewer.maps) }
     views = viewers.translate(viewer, user_ids, group_ids)
     streams[at].add(batch.rewrite(views)) catch cause { fail WriteError { cause } }
   }
