@@ -136,7 +136,69 @@ test "a record's type decides which map its id goes through" with scenarios {
       type=ADD_GROUP uid=0 msg='op=add-group id=504'
       type=1132 id=504
       type=ADD_USER id=5
-      type=CHGRP_ID id=100004 new_gid=0
+      type=CHGRP_ID id=5 new_gid=0
+
+      """
+  })
+}
+
+test "a type counts after grep's prefix, and as an unknown number" with scenarios {
+  with_tool(() => {
+    input = """
+      audit.log.1:type=USER_LOGIN uid=100000 msg='op=login id=101000'
+      12-type=ADD_GROUP id=200005
+      type=UNKNOWN[1112] id=101000
+      type=UNKNOWN[1116] id=200005
+
+      """
+    expect run_command("--maps testdata/container --out out", input: input) == CommandResult {}
+    expect read_file("out/web.log") == """
+      audit.log.1:type=USER_LOGIN uid=0 msg='op=login id=1000'
+      12-type=ADD_GROUP id=5
+      type=UNKNOWN[1112] id=1000
+      type=UNKNOWN[1116] id=5
+
+      """
+  })
+}
+
+test "a type isn't guessed from anything else" with scenarios {
+  with_tool(() => {
+    input = """
+      nametype=USER_LOGIN id=101000
+      pid=1 a:type=USER_LOGIN id=101000
+      type=UNKNOWN[1300] id=101000
+      audit[812]: USER_LOGIN uid=100000 msg='op=login id=101000'
+
+      """
+    expect run_command("--maps testdata/container --out out", input: input) == CommandResult {}
+    expect read_file("out/web.log") == input.replace("uid=100000", "uid=0")
+  })
+}
+
+test "the IDs in a change of group, role or login are rewritten" with scenarios {
+  with_tool(() => {
+    input = """
+      type=CHGRP_ID msg='op=changing new-gid=200005 id=101000'
+      type=ROLE_ASSIGN id=101000
+      type=2311 id=5
+      type=LOGIN old-auid=4294967295 new-auid=101000
+
+      """
+    expect run_command("--maps testdata/container_and_plain --out out", input: input)
+      == CommandResult {}
+    expect read_file("out/db.log") == """
+      type=CHGRP_ID msg='op=changing new-gid=200005 id=7'
+      type=ROLE_ASSIGN id=7
+      type=2311 id=65534 orig_id=5
+      type=LOGIN old-auid=4294967295 new-auid=7
+
+      """
+    expect read_file("out/web.log") == """
+      type=CHGRP_ID msg='op=changing new-gid=5 id=1000'
+      type=ROLE_ASSIGN id=1000
+      type=2311 id=65534 orig_id=5
+      type=LOGIN old-auid=4294967295 new-auid=1000
 
       """
   })

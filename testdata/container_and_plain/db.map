@@ -1,0 +1,1 @@
+101000 7 1
