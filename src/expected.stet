@@ -76,9 +76,7 @@ proof fn leaves_groups_from(text: [u8], from: Int, at: Int, record_type: [u8], m
     == record_from(text, from, syntax.id_fields_from(text, at, record_type, false), maps)
 
   if syntax.field_from(text, at) is some(place) {
-    name = text[place.name_start..place.value_start - 1]
-    original = text[place.value_start..place.end]
-    type_now = if name == "type" and record_type.size == 0 { original } else { record_type }
+    type_now = syntax.type_after(text, at, place, record_type)
     leaves_groups_from(text, from, place.end, type_now, maps)
     leaves_groups_from(text, place.end, place.end, type_now, maps)
   }

@@ -7,7 +7,7 @@ fn found_in(record: [u8], kind: IdKind = :user) -> Text {
 
 test "every user field is found" {
   all = "uid=1 auid=2 euid=3 suid=4 fsuid=5 old-auid=6 sauid=7 ouid=8 oauid=9 iuid=10"
-    + " inode_uid=11 obj_uid=12"
+    + " inode_uid=11 obj_uid=12 new-auid=13"
   expect found_in(all) == all
 }
 
@@ -37,7 +37,19 @@ test "a quoted value may end in an equals sign" {
 }
 
 test "id is a user only in a record about an account" {
-  kind = each("USER_LOGIN", "ADD_USER", "DEL_USER", "CHUSER_ID", "ACCT_LOCK", "ACCT_UNLOCK")
+  kind = each(
+    "USER_LOGIN",
+    "ADD_USER",
+    "DEL_USER",
+    "CHUSER_ID",
+    "ACCT_LOCK",
+    "ACCT_UNLOCK",
+    "CHGRP_ID",
+    "GRP_AUTH",
+    "ROLE_ASSIGN",
+    "ROLE_REMOVE",
+    "ROLE_MODIFY",
+  )
   expect found_in("node=a type={kind} msg='type=x id=7'") == "id=7"
   expect found_in("type=ADD_GROUP msg='type=ADD_USER id=7'") == ""
   expect found_in("id=7") == ""
@@ -49,7 +61,7 @@ test "a login that the kernel logs by its type's number has a user's id" {
 }
 
 test "every group field is found, and none is a user's" {
-  all = "gid=1 egid=2 sgid=3 fsgid=4 ogid=5 igid=6 inode_gid=7 obj_gid=8 new_gid=9"
+  all = "gid=1 egid=2 sgid=3 fsgid=4 ogid=5 igid=6 inode_gid=7 obj_gid=8 new_gid=9 new-gid=10"
   expect found_in(all, :group) == all and found_in(all, :user) == ""
   expect id_fields(all, with_groups: false).is_empty()
 }
@@ -86,6 +98,46 @@ test "a type's number means the same as its name" {
         == (name, found_in("type={name} id=7", kind))
     }
   }
+}
+
+test "an UNKNOWN type means the same as its number" {
+  kind = each(IdKind.all)
+  for number in 0..3000 {
+    expect (number, found_in("type=UNKNOWN[{number}] id=7", kind))
+      == (number, found_in("type={number} id=7", kind))
+  }
+}
+
+test "nothing else is taken for an UNKNOWN type's number" {
+  kind = each(
+    "UNKNOWN[]",
+    "UNKNOWN[",
+    "UNKNOWN[1112",
+    "UNKNOWN[1112]x",
+    "UNKNOWN[USER_LOGIN]",
+    "UNKNOWN[UNKNOWN[1112]]",
+    "unknown[1112]",
+    "[1112]",
+    "1112]",
+  )
+  expect found_in("type={kind} id=7") == ""
+}
+
+const name_bytes = "abcdefghijklmnopqrstuvwxyzABCDEFGHIJKLMNOPQRSTUVWXYZ0123456789_"
+
+test "a first field gives the type after any prefix, unless that's part of its name" {
+  start = each("", "audit.log.1", "\u{0}\u{0}", "\u{feff}", "my old log")
+  for code in 0..256 {
+    // After an equals sign, it's another field's value.
+    byte = u8(code)
+    expected = if name_bytes.bytes.has(byte) or byte == '=' { "" } else { "id=7" }
+    expect (byte, found_in(concat([start, [byte], "type=USER_LOGIN id=7"]))) == (byte, expected)
+  }
+}
+
+test "a later field only gives the type if that's its whole name" {
+  expect found_in("{each("pid=1", "a:type=", "=")} a:type=USER_LOGIN id=7") == ""
+  expect found_in("audit.log:node=a type=USER_LOGIN id=7") == "id=7"
 }
 
 test "any bytes can be searched" (record: List<u8>) {

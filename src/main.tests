@@ -162,6 +162,14 @@ test "a type counts after grep's prefix, and as an unknown number" with scenario
   })
 }
 
+test "a byte order mark is kept, and doesn't hide the type" with scenarios {
+  with_tool(() => {
+    input = "\u{feff}type=USER_LOGIN id=101000\n"
+    expect run_command("--maps testdata/container --out out", input: input) == CommandResult {}
+    expect read_file("out/web.log") == "\u{feff}type=USER_LOGIN id=1000\n"
+  })
+}
+
 test "a type isn't guessed from anything else" with scenarios {
   with_tool(() => {
     input = """
@@ -626,7 +634,13 @@ table Kind | text: Str                     | id_owner: Owner {
   syscall  | "type=SYSCALL "               | :neither
   group    | "type=ADD_GROUP type=USER_X " | :group
   numbered | "type=1117 "                  | :group
-  newgrp   | "type=CHGRP_ID "              | :neither
+  newgrp   | "type=CHGRP_ID "              | :user
+  role     | "type=2302 "                  | :user
+  grepped  | "audit.log.1:type=USER_CMD "  | :user
+  padded   | "\u{0}\u{0}type=GRP_MGMT "    | :group
+  unknown  | "12-type=UNKNOWN[1126] "      | :user
+  path     | "nametype=USER_CMD "          | :neither
+  late     | "pid=1 a:type=USER_CMD "      | :neither
   login    | "node=a type=USER_LOGIN "     | :user
   account  | "type=DEL_USER "              | :user
 }
@@ -636,6 +650,8 @@ table FieldName | text: Str  | owner: Owner {
   obj_uid       | "obj_uid"  | :user
   gid           | "gid"      | :group
   new_gid       | "new_gid"  | :group
+  new_auid      | "new-auid" | :user
+  dashed_gid    | "new-gid"  | :group
   id            | "id"       | :neither
   orig_uid      | "orig_uid" | :neither
   orig_gid      | "orig_gid" | :neither

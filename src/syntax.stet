@@ -45,12 +45,32 @@ pub spec fn field_from(record: [u8], from: Int) -> Place? {
   Place { name_start: from, value_start, end: value_start + value_size(record[value_start..]) }
 }
 
+// The first field may have something joined to the front of `type`, such as grep's "audit.log:".
+pub spec fn gives_type(name: [u8], is_first: Bool) -> Bool {
+  name == "type"
+    or (is_first
+      and name.size > 4
+      and name[name.size - 4..] == "type"
+      and name[name.size - 5] is not 'a'..='z' | 'A'..='Z' | '0'..='9' | '_')
+}
+
+// A type's number is written as 1112 or as UNKNOWN[1112].
+pub spec fn type_number(record_type: [u8]) -> u32? {
+  size = record_type.size
+  if size > 8 and record_type[..8] == "UNKNOWN[" and record_type[size - 1] == ']' {
+    return ids.number_in(record_type[8..size - 1])
+  }
+
+  ids.number_in(record_type)
+}
+
 pub spec fn is_user_field(name: [u8], record_type: [u8]) -> Bool {
   is_about_an_account = record_type.starts_with("USER_")
     or record_type is "ADD_USER" | "DEL_USER" | "CHUSER_ID" | "ACCT_LOCK" | "ACCT_UNLOCK"
-    or (ids.number_in(record_type) is some(number) and is_account_type(number))
+    or record_type is "CHGRP_ID" | "GRP_AUTH" | "ROLE_ASSIGN" | "ROLE_REMOVE" | "ROLE_MODIFY"
+    or (type_number(record_type) is some(number) and is_account_type(number))
 
-  name is "uid" | "auid" | "euid" | "suid" | "fsuid" | "old-auid" | "sauid"
+  name is "uid" | "auid" | "euid" | "suid" | "fsuid" | "old-auid" | "new-auid" | "sauid"
     or name is "ouid" | "oauid" | "iuid" | "inode_uid" | "obj_uid"
     or (name == "id" and is_about_an_account)
 }
@@ -59,13 +79,15 @@ pub spec fn is_user_field(name: [u8], record_type: [u8]) -> Bool {
 spec fn is_account_type(number: u32) -> Bool {
   number is 1100..=1102 | 1105..=1109 | 1112..=1115 | 1122..=1125 | 1135..=1137
     or number is 2300 | 2305 | 2306 | 2310 | 2312 | 2313
+    or number is 1119 | 1126 | 2301 | 2302 | 2311
 }
 
 pub spec fn is_group_field(name: [u8], record_type: [u8]) -> Bool {
   is_about_a_group = record_type is "ADD_GROUP" | "DEL_GROUP" | "GRP_MGMT"
-    or ids.number_in(record_type) is some(1116 | 1117 | 1132)
+    or type_number(record_type) is some(1116 | 1117 | 1132)
 
-  name is "gid" | "egid" | "sgid" | "fsgid" | "ogid" | "igid" | "inode_gid" | "obj_gid" | "new_gid"
+  name is "gid" | "egid" | "sgid" | "fsgid" | "ogid" | "igid" | "inode_gid" | "obj_gid"
+    or name is "new_gid" | "new-gid"
     or (name == "id" and is_about_a_group)
 }
 
@@ -74,7 +96,16 @@ pub proof fn has_one_kind(name: [u8], record_type: [u8]) {
   claim not (is_user_field(name, record_type) and is_group_field(name, record_type))
 }
 
+// The record's type once the field at `place` has been read, which is the first one from `from` on.
 // `record_type` is the first type that the record has given so far, or else is empty.
+pub spec fn type_after(record: [u8], from: Int, place: Place, record_type: [u8]) -> [u8] {
+  require 0 <= place.name_start < place.value_start <= place.end <= record.size
+
+  name = record[place.name_start..place.value_start - 1]
+  if record_type.size > 0 or not gives_type(name, is_first: from == 0) { return record_type }
+  record[place.value_start..place.end]
+}
+
 pub spec fn id_fields_from(
   record: [u8],
   from: Int,
@@ -88,9 +119,8 @@ pub spec fn id_fields_from(
 
   place = field_from(record, from) else return []
   name = record[place.name_start..place.value_start - 1]
-  value = record[place.value_start..place.end]
-  type_now = if name == "type" and record_type.size == 0 { value } else { record_type }
-  later = id_fields_from(record, place.end, type_now, with_groups)
+  later =
+    id_fields_from(record, place.end, type_after(record, from, place, record_type), with_groups)
   if is_user_field(name, record_type) { return [IdPlace { place, kind: :user }] + later }
   if with_groups and is_group_field(name, record_type) {
     return [IdPlace { place, kind: :group }] + later

@@ -17,9 +17,7 @@ proof fn reaches_word(
 
   stops_at_word(record, from, start, equals, kind)
   if field_from(record, from) is some(place) and place.end <= start {
-    name = record[place.name_start..place.value_start - 1]
-    value = record[place.value_start..place.end]
-    type_now = if name == "type" and record_type.size == 0 { value } else { record_type }
+    type_now = type_after(record, from, place, record_type)
     reaches_word(record, place.end, type_now, start, equals, kind, with_groups)
   }
 }
@@ -54,9 +52,7 @@ proof fn finds_only_ids_from(record: [u8], from: Int, record_type: [u8], with_gr
 
   finds_whole_word(record, from)
   if field_from(record, from) is some(place) {
-    name = record[place.name_start..place.value_start - 1]
-    value = record[place.value_start..place.end]
-    type_now = if name == "type" and record_type.size == 0 { value } else { record_type }
+    type_now = type_after(record, from, place, record_type)
     finds_only_ids_from(record, place.end, type_now, with_groups)
   }
 }
