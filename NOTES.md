@@ -37,9 +37,10 @@ An ID here is a user's, or a group's if I have a group map.
 
 ### Records
 - A record is one line of Linux audit text. It needn't be UTF-8. A last line with no newline is written as a record too, with none added. Since it may have been cut off in the middle of an ID, the run says so and exits with 1, after any message about garbled fields. A run that fails in another way only reports that failure.
-- The user fields are `uid`, `auid`, `euid`, `suid`, `fsuid`, `old-auid`, `sauid`, `ouid`, `oauid`, `iuid`, `inode_uid` and `obj_uid`. So is `id`, in records of the types `USER_*`, `ADD_USER`, `DEL_USER`, `CHUSER_ID`, `ACCT_LOCK` and `ACCT_UNLOCK`.
-- The group fields are `gid`, `egid`, `sgid`, `fsgid`, `ogid`, `igid`, `inode_gid`, `obj_gid` and `new_gid`. So is `id`, in records of the types `ADD_GROUP`, `DEL_GROUP` and `GRP_MGMT`.
-- A record's type alone decides whose `id` is, whether it's given by name or by number, as in the kernel's `type=1112`. So in a `USER_*` record it's a user's, even after `op=adding group`.
+- The user fields are `uid`, `auid`, `euid`, `suid`, `fsuid`, `old-auid`, `new-auid`, `sauid`, `ouid`, `oauid`, `iuid`, `inode_uid` and `obj_uid`. So is `id`, in records of the types `USER_*`, `ADD_USER`, `DEL_USER`, `CHUSER_ID`, `ACCT_LOCK`, `ACCT_UNLOCK`, `CHGRP_ID`, `GRP_AUTH`, `ROLE_ASSIGN`, `ROLE_REMOVE` and `ROLE_MODIFY`.
+- The group fields are `gid`, `egid`, `sgid`, `fsgid`, `ogid`, `igid`, `inode_gid`, `obj_gid`, `new_gid` and `new-gid`. So is `id`, in records of the types `ADD_GROUP`, `DEL_GROUP` and `GRP_MGMT`.
+- A record's type alone decides whose `id` is, whether it's given by name or by number, as in `type=1112` or `type=UNKNOWN[1112]`. So in a `USER_*` record it's a user's, even after `op=adding group`.
+- A record's first field counts as `type` if its name ends in `type` after any byte but an ASCII letter, digit or underscore. That covers grep's prefixes, leading NULs and a byte order mark. No other name may have a prefix, so `audit.log:uid=5` stays as it is.
 - `cap_frootid` and `frootid` aren't rewritten. Nor is `uid='5'` or `uid=(5)`, since those marks end a value, and the field reads as empty.
 - Fields inside `msg='…'` are rewritten. Text inside a double-quoted value isn't, and nor are names such as auditd's `UID="root"`.
 - A double quote that starts a value is closed by the next one in the record. If there's no other, or the next looks like the start of another value, as in `comm="a uid=5 exe="/bin/ls"`, it's an ordinary character, and the fields after it are rewritten.

@@ -63,6 +63,10 @@ LIST is decimal numbers from 0 to 4294967294, with commas between them and no sp
 
 If a run stops partway with 2, 3 or 4, each stream holds the first records of the input, whole and rightly rewritten, unless FILE was overwritten meanwhile. Some streams may have got further than others. A stream can only end in part of a record if the input does, the command is killed or loses power, or the disk refuses both a write and cutting it off again.
 
+It reads audit text, with or without grep's prefixes, and guesses no further. These keep the host's IDs, with nothing to mark them:
+- `id` in a record with no type, such as a journal line.
+- Compressed logs and JSON, which aren't understood. Unpack or convert them first.
+
 NOTES.md lists the user and group fields, and the smaller rules.
 
 ## How sure it is
@@ -74,7 +78,7 @@ NOTES.md lists the user and group fields, and the smaller rules.
 **Proved of the streams** (src/expected.stet defines their text):
 - If a run exits with 0 or 1, each viewer's file has been given every record, once and in order, however the input arrives. No record is split in two or merged with another.
 - Nothing changes but the user fields and, for a viewer with a group map, the group fields. Each ID in them follows the table of IDs, by that viewer's own user map or group map. No field is both a user's and a group's.
-- A field is rewritten only if its whole name is one that NOTES.md lists. A word such as `uid=7`, or `gid=7` with a group map, is always rewritten unless it's inside a double-quoted value. `id` also needs a `type=` before it, of a type that NOTES.md lists.
+- A field is rewritten only if its whole name is one that NOTES.md lists. A word such as `uid=7`, or `gid=7` with a group map, is always rewritten unless it's inside a double-quoted value. `id` also needs a type before it, written as NOTES.md says and of a kind that it lists.
 - `--keep-users` changes only the user fields that hold a listed ID which is on neither side of the viewer's map. Each of those shows its own number.
 - If a run exits with 0, no stream has been given part of a line.
 - If a run stops early with an error, each file has been given its first records, whole and right. If a write fails, the command asks for the file to be cut back to those. This doesn't cover a run that's killed or exits with 101.
@@ -89,7 +93,7 @@ NOTES.md lists the user and group fields, and the smaller rules.
 **What the proofs leave out:**
 - They don't say that a run succeeds.
 - They take it that nobody else changes the input or the outputs. Records that are added to FILE during a run are left out, and overwriting FILE can repeat, drop or garble records. The exit code can still be 0.
-- They don't say that the listed fields (src/syntax.stet) are the only ones that hold an ID. Any other, such as `cap_frootid` or the `id` of a `CHGRP_ID` record, keeps the host's number.
+- They don't say that the listed fields (src/syntax.stet) are the only ones that hold an ID. Any other, such as `cap_frootid` or the `id` of a `GRP_CHAUTHTOK` record, keeps the host's number.
 - A last line with no newline is rewritten as if it were whole. If it was cut off in the middle of an ID, it can name the wrong user, so heed exit code 1.
 
 **Only tested:**

@@ -33,7 +33,7 @@ pub fn id_fields(record: [u8], with_groups: Bool) -> List<IdSpan> {
 
     name = record[span.name_start..span.value_start - 1]
     value = record[span.value_start..span.end]
-    if name == "type" and record_type.is_empty() { record_type = value }
+    if record_type.is_empty() and gives_type(name, is_first: at == 0) { record_type = value }
     if is_user_field(name, record_type) {
       found.push(IdSpan { span, kind: :user })
     } else if with_groups and is_group_field(name, record_type) {
@@ -82,34 +82,51 @@ fn value_size(rest: [u8]) -> Size {
   rest.find_in(separators) else rest.size
 }
 
+// Something may be joined to the front of a record, such as grep's "audit.log.1:", NULs or a byte
+// order mark. But `nametype` is another field.
+fn gives_type(name: [u8], is_first: Bool) -> Bool {
+  claim result == syntax.gives_type(name, is_first)
+
+  prefix = name.strip_suffix("type") else return false
+  last = prefix.last() else return true
+  is_first and not (last.is_letter() or last.is_digit() or last == '_')
+}
+
+// auditd logs a type's name, or UNKNOWN[1112] if it doesn't know it. The kernel logs the number.
+fn type_number(record_type: [u8]) -> u32? {
+  claim result == syntax.type_number(record_type)
+
+  ids.parse_number(record_type.strip_prefix("UNKNOWN[")?.strip_suffix("]") else record_type)
+}
+
 fn is_user_field(name: [u8], record_type: [u8]) -> Bool {
   claim result == syntax.is_user_field(name, record_type)
 
   match name {
-    "uid" | "auid" | "euid" | "suid" | "fsuid" | "old-auid" | "sauid" => true
+    "uid" | "auid" | "euid" | "suid" | "fsuid" | "old-auid" | "new-auid" | "sauid" => true
     "ouid" | "oauid" | "iuid" | "inode_uid" | "obj_uid" => true
     "id" => is_about_an_account(record_type)
     else => false
   }
 }
 
-// In other records, such as ADD_GROUP, `id` isn't a user's. auditd logs a type's name, and the
-// kernel its number.
+// In other records, such as ADD_GROUP, `id` isn't a user's.
 fn is_about_an_account(record_type: [u8]) -> Bool {
-  if ids.parse_number(record_type) is some(number) {
-    return number is 1100..=1102 | 1105..=1109 | 1112..=1115 | 1122..=1125 | 1135..=1137
-      or number is 2300 | 2305 | 2306 | 2310 | 2312 | 2313
+  if type_number(record_type) is some(number) {
+    return number is 1100..=1102 | 1105..=1109 | 1112..=1115 | 1119 | 1122..=1126 | 1135..=1137
+      or number is 2300..=2302 | 2305 | 2306 | 2310..=2313
   }
 
   record_type.starts_with("USER_")
     or record_type is "ADD_USER" | "DEL_USER" | "CHUSER_ID" | "ACCT_LOCK" | "ACCT_UNLOCK"
+    or record_type is "CHGRP_ID" | "GRP_AUTH" | "ROLE_ASSIGN" | "ROLE_REMOVE" | "ROLE_MODIFY"
 }
 
 fn is_group_field(name: [u8], record_type: [u8]) -> Bool {
   claim result == syntax.is_group_field(name, record_type)
 
   match name {
-    "gid" | "egid" | "sgid" | "fsgid" | "new_gid" => true
+    "gid" | "egid" | "sgid" | "fsgid" | "new_gid" | "new-gid" => true
     "ogid" | "igid" | "inode_gid" | "obj_gid" => true
     "id" => is_about_a_group(record_type)
     else => false
@@ -117,6 +134,6 @@ fn is_group_field(name: [u8], record_type: [u8]) -> Bool {
 }
 
 fn is_about_a_group(record_type: [u8]) -> Bool {
-  if ids.parse_number(record_type) is some(number) { return number is 1116 | 1117 | 1132 }
+  if type_number(record_type) is some(number) { return number is 1116 | 1117 | 1132 }
   record_type is "ADD_GROUP" | "DEL_GROUP" | "GRP_MGMT"
 }
