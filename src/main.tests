@@ -212,6 +212,16 @@ test "the IDs in a change of group, role or login are rewritten" with scenarios 
   })
 }
 
+test "systemd's n/a is left alone" with scenarios {
+  with_tool(() => {
+    input =
+      "type=USER_AVC uid=100000 msg='avc: denied \{ status } for auid=n/a uid=100033 gid=n/a'\n"
+    expect run_command("--maps testdata/container --out out", input: input) == CommandResult {}
+    expect read_file("out/web.log")
+      == "type=USER_AVC uid=0 msg='avc: denied \{ status } for auid=n/a uid=33 gid=n/a'\n"
+  })
+}
+
 test "a garbled group stays for a viewer with no group map, whatever others have" with scenarios {
   with_tool(() => {
     input = "type=SYSCALL uid=100000 gid=wheel\n"
