@@ -47,7 +47,7 @@ pub spec fn value(name: [u8], original: [u8], ranges: [Range]) -> [u8] {
   signed_decimal(range.outside + (id - range.inside))
 }
 
-pub spec fn names_nobody(original: [u8]) -> Bool { original is "-1" | "unset" | "?" | "" }
+pub spec fn names_nobody(original: [u8]) -> Bool { original is "-1" | "unset" | "n/a" | "?" | "" }
 
 pub spec fn is_whole_records(text: [u8]) -> Bool { text.size == 0 or text[text.size - 1] == '\n' }
 

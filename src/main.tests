@@ -672,9 +672,11 @@ table Odd | text: Str    | is_garbled: Bool {
   unset   | "4294967295" | false
   minus_1 | "-1"         | false
   word    | "unset"      | false
+  systemd | "n/a"        | false
   unknown | "?"          | false
   empty   | ""           | false
   root    | "root"       | true
+  capital | "N/A"        | true
   wraps   | "4294967297" | true
   signed  | "+1"         | true
   nested  | "uid=1"      | true

@@ -49,7 +49,7 @@ test "a sample of a log, for a viewer with a group map" {
 }
 
 test "a group field follows the rules of a user field, or else stays byte for byte" {
-  record = "gid=01000 egid=0 sgid=4294967295 fsgid={each("-1", "unset", "?", "")} ogid=wheel"
+  record = "gid=01000 egid=0 sgid=4294967295 fsgid={each("-1", "unset", "n/a", "?", "")} ogid=wheel"
   expected = record
     .replace("01000", "6000")
     .replace("egid=0", "egid=65534 orig_egid=0")
@@ -67,7 +67,7 @@ test "the overflow ID is itself looked up" {
 }
 
 test "a value that names nobody is left alone" {
-  record = "auid={each("-1", "unset", "?", "", "04294967295")} res=1"
+  record = "auid={each("-1", "unset", "n/a", "?", "", "04294967295")} res=1"
   expect rewritten(record) == record.bytes and Batch.parse(record, false).garbled_count() == 0
 }
 
@@ -76,6 +76,11 @@ test "a value that isn't an ID is never passed off as one" {
   value = each("root", "4294968296", "99999999999999999999", "-2", "+1000", "1000x", "\"1000\"")
   expect rewritten("uid={value}") == "uid=65534 orig_uid={value}".bytes
   expect Batch.parse("uid={value}", false).garbled_count() == 1
+}
+
+test "only exactly n/a names nobody" {
+  value = each("N/A", "n/a1", "na", "n/", "\"n/a\"")
+  expect rewritten("uid={value}") == "uid=65534 orig_uid={value}".bytes
 }
 
 test "a quote or a type doesn't reach into the next record" {
