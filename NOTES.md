@@ -44,7 +44,7 @@ An ID here is a user's, or a group's if I have a group map.
 - `cap_frootid` and `frootid` aren't rewritten. Nor is `uid='5'` or `uid=(5)`, since those marks end a value, and the field reads as empty.
 - Fields inside `msg='…'` are rewritten. Text inside a double-quoted value isn't, and nor are names such as auditd's `UID="root"`.
 - A double quote that starts a value is closed by the next one in the record. If there's no other, or the next looks like the start of another value, as in `comm="a uid=5 exe="/bin/ls"`, it's an ordinary character, and the fields after it are rewritten.
-- A user field that holds `-1`, `unset`, `?` or nothing names nobody, and is left alone. Any other value that isn't a 32-bit decimal number becomes the overflow ID, with its original kept. The run carries on, so that one bad record can't stop the stream, and ends with exit code 1.
+- A user field that holds `-1`, `unset`, `n/a`, `?` or nothing names nobody, and is left alone. Any other value that isn't a 32-bit decimal number becomes the overflow ID, with its original kept. The run carries on, so that one bad record can't stop the stream, and ends with exit code 1.
 - For a viewer with a `.gid_map`, a group field follows every rule of a user field. For one without, it stays byte for byte.
 - A group field that holds something other than an ID only gives exit code 1 if some viewer has a `.gid_map`. The message counts each such user or group field once, however many viewers there are.
 - The original is the `orig_` field right after an overflow ID. One that was already in the input is copied like any other text. So where 1000 maps to 65534, an input of `uid=1000 orig_uid=0` reads just like an unmapped user 0.

@@ -110,8 +110,8 @@ pub fn Batch.parse(text: [u8], with_groups: Bool) -> Batch {
 fn content_of(value: [u8]) -> Content {
   claim is_content_of(value, result)
 
-  // Some programs log the unset ID as -1 or "unset", and an unknown user as ? or nothing.
-  if value is "-1" | "unset" | "?" | "" { return :nobody }
+  // Some programs log the unset ID as -1, "unset" or "n/a", and an unknown user as ? or nothing.
+  if value is "-1" | "unset" | "n/a" | "?" | "" { return :nobody }
   :id(ids.parse_number(value) else return :garbled)
 }
 
