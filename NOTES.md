@@ -1,8 +1,5 @@
 # Notes
 
-## Open questions
-- What should `--keep-users` do with a number that a viewer's map already shows for another user? With the map `0 100000 65536` and `--keep-users 1000`, host users 1000 and 101000 would both read `uid=1000`, against rule 2. So that viewer still reads `uid=65534 orig_uid=1000` for the first, with no warning, and other viewers keep the number. Should the run warn of it, or be refused?
-
 ## Rules that must always hold
 An ID here is a user's, or a group's if I have a group map.
 1. The unset login ID is never changed.
@@ -30,6 +27,7 @@ An ID here is a user's, or a group's if I have a group map.
 - The library and the command each read the maps, and have to agree. If they don't in three tries, the run is refused with exit code 4. So a map has to be a regular file, or a link to one in the same folder, and can't be a pipe.
 
 ### Kept users
+- A listed number that a viewer's map shows for another user overflows for that viewer, with no warning or refusal. Other viewers still keep it.
 - A kept ID is written as a mapped one is, with no leading zeros and no `orig_` field. That goes for 65534 too, if it's listed.
 - A number in LIST may have leading zeros, but no sign. An empty LIST is refused.
 - The argument after `--keep-users` is its LIST, even if it starts with a dash.

@@ -348,6 +348,16 @@ test "a listed user is never shown as another, and other viewers still keep it" 
   })
 }
 
+test "a listed number that a container shows for another user overflows, with no message"
+    with scenarios {
+  with_tool(() => {
+    arguments = "--maps testdata/two_containers --out out --keep-users 1000"
+    expect run_command(arguments, input: "type=SYSCALL auid=1000 uid=101000\n") == CommandResult {}
+    expect read_file("out/db.log") == "type=SYSCALL auid=1000 uid=65534 orig_uid=101000\n"
+    expect read_file("out/web.log") == "type=SYSCALL auid=65534 orig_auid=1000 uid=1000\n"
+  })
+}
+
 test "missing input is reported before anything is written" with scenarios {
   with_tool(() => {
     expect run_command("{command} x") == failure(2, "\"x\": no such file or folder")
