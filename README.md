@@ -63,9 +63,9 @@ LIST is decimal numbers from 0 to 4294967294, with commas between them and no sp
 
 If a run stops partway with 2, 3 or 4, each stream holds the first records of the input, whole and rightly rewritten, unless FILE was overwritten meanwhile. Some streams may have got further than others. A stream can only end in part of a record if the input does, the command is killed or loses power, or the disk refuses both a write and cutting it off again.
 
-It reads audit text, with or without grep's prefixes, and guesses no further. These keep the host's IDs, with nothing to mark them:
-- `id` in a record with no type, such as a journal line.
-- Compressed logs and JSON, which aren't understood. Unpack or convert them first.
+It reads audit text, with or without grep's prefixes, and guesses no further:
+- `id` stays the host's in a record with no type, such as a journal line, with nothing to mark it.
+- Compressed logs and JSON aren't understood. They're read as if they were audit text, so the host's IDs get through. Unpack or convert them first.
 
 NOTES.md lists the user and group fields, and the smaller rules.
 
