@@ -12,19 +12,19 @@ const for_web =
 const for_db = "type=SYSCALL auid=4294967295 uid=0 euid=65534 orig_euid=0\n"
   + "type=PATH ouid=65534 orig_ouid=1010 ogid=0\n"
 
-const command = "--maps testdata/maps --out out"
+pub const command = "--maps testdata/maps --out out"
 
 const samples = embed "../testdata/"
 
 // The library reads the real testdata/, and the program reads a copy on its simulated disk.
-fn with_tool(scene: fn()) {
+pub fn with_tool(scene: fn()) {
   scenarios.run(main, autostart: false, files: [("in", sample)], () => {
     for (name, contents) in samples { scenarios.write_file("testdata/{name}", contents) }
     scene()
   })
 }
 
-fn failure(exit_code: Int, message: Str) -> CommandResult {
+pub fn failure(exit_code: Int, message: Str) -> CommandResult {
   CommandResult { exit_code, stderr: "audit-rewrite: {message}\n" }
 }
 
@@ -381,7 +381,7 @@ test "a garbled ID is reported, and doesn't stop the stream" with scenarios {
   })
 }
 
-const cut_off = "the input doesn't end with a newline, so its last record may be cut off"
+pub const cut_off = "the input doesn't end with a newline, so its last record may be cut off"
 
 test "a last line with no newline is written, and reported" with scenarios {
   arguments = "--maps testdata/rootless --out out{each("", " log")}"
@@ -554,283 +554,5 @@ test "an invalid map that the library lets through is refused before anything is
     expect run_command("--maps maps --out out in")
       == failure(4, "the map library failed: it accepted an invalid map for db")
     expect read_file("out/db.log") is none
-  })
-}
-
-table Name | text: Str  | is_user: Bool {
-  uid      | "uid"      | true
-  old_auid | "old-auid" | true
-  gid      | "gid"      | false
-  uuid     | "uuid"     | false
-}
-
-table Ending | text: Str {
-  space      | " "
-  newline    | "\n"
-  crlf       | "\r\n"
-  message    | " msg='"
-  quoted     | " comm=\"a uid=1\" "
-  end_quote  | "' "
-}
-
-// Most of the numbers are near an edge of a range.
-type Number = low(u8) | near_1000(i8) | near_unset(Bool) | anywhere(u32)
-
-fn Number.value(self) -> Int {
-  match self {
-    :low(n) => n
-    :near_1000(n) => 1000 + Int(n)
-    :near_unset(is_below) => if is_below { 4_294_967_294 } else { 4_294_967_295 }
-    :anywhere(n) => n
-  }
-}
-
-// SPEC.md's rules, for testdata/maps/web.map.
-fn model_of_web(name: Str, id: Int) -> Text {
-  if id == 4_294_967_295 { return "{name}={id}" }
-  if id < 1000 { return "{name}={100_000 + id}" }
-  if id < 1010 { return "{name}={5000 + id - 1000}" }
-  "{name}=65534 orig_{name}={id}"
-}
-
-test "matches a simple model" (words: List<(Name, Number, Ending)>) with scenarios {
-  var input = "", expected = ""
-  for (name, number, ending) in words {
-    field = "{name.text}={number.value()}"
-    input += field + ending.text
-    expected += if name.is_user { model_of_web(name.text, number.value()) } else { field }
-    expected += ending.text
-  }
-
-  with_tool(() => {
-    is_whole = input.is_empty() or input.ends_with("\n")
-    expect run_command(command, input: input)
-      == if is_whole { CommandResult {} } else { failure(1, cut_off) }
-    expect read_file("out/web.log") == expected
-  })
-}
-
-// The rest is a wider model. Its maps are generated too, and its IDs are few, so that they meet.
-type SmallId = u32 where it < 12
-type Count = u32 where 1 <= it <= 4
-type Proposals = List<(SmallId, SmallId, Count)> where it.size <= 6
-data ViewerPlan { users: Proposals, has_uid_map: Bool, groups: Proposals? }
-type Plans = List<ViewerPlan> where 1 <= it.size <= 3
-
-// What one viewer sees each user as, and each group if it has a group map.
-data Sight { users: Map<Int, Int>, groups: Map<Int, Int>? }
-
-// What each use of --keep-users is given.
-type KeptList = List<SmallId> where 1 <= it.size <= 4
-type KeptLists = List<KeptList> where it.size <= 2
-
-// A listed user who'd overflow keeps its number, unless another user is shown as that.
-fn ViewerPlan.sight(self, listed: [SmallId]) -> Sight {
-  var users = model_of_map(@users).1
-  for id in listed {
-    if not users.has(id) and not users.values().has(id) { users[id] = id }
-  }
-
-  Sight { users, groups: @groups.map(each => model_of_map(each).1) }
-}
-
-// Keeps each range that doesn't clash with an earlier one, and lists what every ID is shown as.
-fn model_of_map(proposals: Proposals) -> (List<Range>, Map<Int, Int>) {
-  var ranges = List<Range>(), shown = Map<Int, Int>()
-  for (inside, outside, count) in proposals {
-    pairs = List.filled_by(count, offset => (inside + offset, outside + offset))
-    if pairs.any(((from, to)) => shown.has(from) or shown.values().has(to)) { continue }
-    for (from, to) in pairs { shown[from] = to }
-    ranges.push(Range { inside, outside, count })
-  }
-
-  (ranges, shown)
-}
-
-type Owner = user | group | neither
-
-table Kind | text: Str                     | id_owner: Owner {
-  untyped  | ""                            | :neither
-  syscall  | "type=SYSCALL "               | :neither
-  group    | "type=ADD_GROUP type=USER_X " | :group
-  numbered | "type=1117 "                  | :group
-  newgrp   | "type=CHGRP_ID "              | :user
-  role     | "type=2302 "                  | :user
-  grepped  | "audit.log.1:type=USER_CMD "  | :user
-  padded   | "\u{0}\u{0}type=GRP_MGMT "    | :group
-  unknown  | "12-type=UNKNOWN[1126] "      | :user
-  path     | "nametype=USER_CMD "          | :neither
-  late     | "pid=1 a:type=USER_CMD "      | :neither
-  login    | "node=a type=USER_LOGIN "     | :user
-  account  | "type=DEL_USER "              | :user
-}
-
-table FieldName | text: Str  | owner: Owner {
-  auid          | "auid"     | :user
-  obj_uid       | "obj_uid"  | :user
-  gid           | "gid"      | :group
-  new_gid       | "new_gid"  | :group
-  new_auid      | "new-auid" | :user
-  dashed_gid    | "new-gid"  | :group
-  id            | "id"       | :neither
-  orig_uid      | "orig_uid" | :neither
-  orig_gid      | "orig_gid" | :neither
-  looked_up     | "UID"      | :neither
-}
-
-table Odd | text: Str    | is_garbled: Bool {
-  unset   | "4294967295" | false
-  minus_1 | "-1"         | false
-  word    | "unset"      | false
-  systemd | "n/a"        | false
-  unknown | "?"          | false
-  empty   | ""           | false
-  root    | "root"       | true
-  capital | "N/A"        | true
-  wraps   | "4294967297" | true
-  signed  | "+1"         | true
-  nested  | "uid=1"      | true
-}
-
-table Gap | text: Str {
-  space   | " "
-  tab     | "\t"
-  comma   | ", "
-  bracket | ")("
-  message | " msg='"
-  names   | "\u{1d}"
-}
-
-type Value = plain(SmallId) | padded(SmallId) | odd(Odd)
-data Word { name: FieldName, value: Value, gap: Gap }
-type Words = List<Word> where it.size <= 4
-
-table Last | text: Str {
-  nothing  | ""
-  path     | "exe=\"/bin/ls\""
-  brackets | "comm=\"(sd-pam)\""
-  empty    | "key=\"\"'"
-  equals   | "a0=\"x=\""
-}
-
-// A record has some fields, some that are inside quotes, and some after a quote that's left open.
-data Record {
-  kind: Kind,
-  first: Words,
-  quoted: Words,
-  after_open_quote: Words?,
-  last: Last,
-  has_cr: Bool,
-}
-
-type Records = List<Record> where it.size <= 6
-
-fn Value.text(self) -> Text {
-  match self {
-    :plain(id) => "{id}"
-    :padded(id) => "000000000000000000000{id}"
-    :odd(odd) => odd.text
-  }
-}
-
-fn Record.owner(self, word: Word) -> Owner {
-  if word.name is :id { @kind.id_owner } else { word.name.owner }
-}
-
-fn Record.garbled_count(self, owner: Owner) -> Int {
-  (@first + (@after_open_quote else [])).count(word => {
-    @owner(word) == owner and word.value is :odd(odd) and odd.is_garbled
-  })
-}
-
-// The record as a viewer should see it, or as it's input if `shown` is none.
-fn Record.text(self, shown: Sight?) -> Text {
-  var line = "{@kind.text}{@words(@first, shown)} comm=\"{@words(@quoted, none)}\" "
-  if @after_open_quote is some(words) { line += "cmd=\"open {@words(words, shown)}" }
-  line + @last.text + if @has_cr { "\r" } else { "" }
-}
-
-fn Record.words(self, words: Words, shown: Sight?) -> Text {
-  var text = ""
-  for word in words {
-    value = match (@owner(word), shown) {
-      (:user, some(sight)) => word.seen_by(sight.users)
-      (:group, some(Sight { groups: some(groups), .. })) => word.seen_by(groups)
-      else => word.value.text()
-    }
-
-    text += "{word.name.text}={value}{word.gap.text}"
-  }
-
-  text
-}
-
-fn Word.seen_by(self, shown: Map<Int, Int>) -> Text {
-  overflow = "65534 orig_{@name.text}={@value.text()}"
-  match @value {
-    :plain(id) | :padded(id) => shown.get(id).map(to => "{to}") else overflow
-    :odd(odd) => if odd.is_garbled { overflow } else { odd.text }
-  }
-}
-
-// The library can't see the simulated disk, so it's told the ranges. test/maps.py has it read them.
-fn install_maps(plans: Plans) {
-  var loaded = List<Namespace>()
-  for at, plan in plans {
-    users = install_map("v{at}", if plan.has_uid_map { "uid_map" } else { "map" }, plan.users)
-    groups = plan.groups.map(proposals => install_map("v{at}", "gid_map", proposals))
-    loaded.push(Namespace { name: "v{at}", users, groups })
-  }
-
-  Library.read_maps.answer_next(loaded)
-}
-
-// Returns the ranges in order.
-fn install_map(name: Str, extension: Str, proposals: Proposals) -> List<Range> {
-  (ranges, _) = model_of_map(proposals)
-  lines = ranges.map(range => match extension {
-    "map" => "{range.inside} {range.outside} {range.count}\n"
-    else => "{range.outside} {range.inside} {range.count}\n"
-  })
-
-  scenarios.write_file("maps/{name}.{extension}", lines.join(""))
-  ranges.sorted_by(range => range.inside)
-}
-
-type PieceSize = Int where 1 <= it <= 300
-
-test "every viewer's stream matches a model, however the input arrives" (
-  plans: Plans,
-  kept_lists: KeptLists,
-  records: Records,
-  ends_in_newline: Bool,
-  piece_size: PieceSize,
-) with scenarios {
-  ending = if ends_in_newline { "\n" } else { "" }
-  input = records.map(record => record.text(none)).join("\n") + ending
-  var garbled_count = records.sum(record => record.garbled_count(:user))
-  if plans.any(plan => plan.groups is not none) {
-    garbled_count += records.sum(record => record.garbled_count(:group))
-  }
-
-  with_tool(() => {
-    install_maps(plans)
-    options = kept_lists.map(list => " --keep-users {list.map(id => "{id}").join(",")}").join("")
-    process = start_command("--maps maps --out out{options}")
-    for piece in input.bytes.chunks(piece_size) {
-      process.type_text(piece.utf8_lossy())
-      scenarios.wait(10ms)
-    }
-
-    process.close_input()
-    is_cut_off = not ends_in_newline and not records.is_empty()
-    expect process.wait_for_exit(1m) == if garbled_count == 0 and not is_cut_off { 0 } else { 1 }
-    expect process.stderr().contains(cut_off) == is_cut_off
-    expect garbled_count == 0 or process.stderr().starts_with("audit-rewrite: {garbled_count} user")
-    for at, plan in plans {
-      shown = plan.sight(kept_lists.flatten())
-      expected = records.map(record => record.text(shown)).join("\n") + ending
-      expect read_file("out/v{at}.log") == expected
-    }
   })
 }
