@@ -3,6 +3,7 @@ import sim
 import server/scenarios { CommandResult, becomes_true, read_file, run_command, start_command }
 import ./ids { Range, View }
 import ./library { Library, Namespace }
+import ./map_files { MapName }
 
 const sample = "type=SYSCALL auid=4294967295 uid=1000 euid=0\ntype=PATH ouid=1010 ogid=0\n"
 
@@ -26,6 +27,41 @@ pub fn with_tool(scene: fn()) {
 
 pub fn failure(exit_code: Int, message: Str) -> CommandResult {
   CommandResult { exit_code, stderr: "audit-rewrite: {message}\n" }
+}
+
+// Each map file's name and contents, in order of name.
+pub type MapFiles = List<(Text, Text)>
+
+// How a run ended, and the stream that it wrote for each viewer.
+pub data Run { ending: CommandResult = CommandResult {}, streams: List<(Text, Text)> = [] }
+
+// Runs the command with these maps. The library can't see the simulated disk, so it's told their
+// ranges, though it does answer the lookups. test/maps.py has it read such files for itself.
+pub fn rewrite(maps: MapFiles, input: Str, options: Str = "") -> Run {
+  namespaces = namespaces_in(maps)
+  var outcome = Run {}
+  scenarios.run(main, autostart: false, () => {
+    for (name, contents) in maps { scenarios.write_file("maps/{name}", contents) }
+    Library.read_maps.answer_next(namespaces)
+    outcome.ending = run_command("--maps maps --out out {options}", input: input)
+    for each in namespaces {
+      if read_file("out/{each.name}.log") is some(text) { outcome.streams.push((each.name, text)) }
+    }
+  })
+
+  outcome
+}
+
+fn namespaces_in(maps: MapFiles) -> List<Namespace> {
+  var users = Map<Text, List<Range>>(), groups = Map<Text, List<Range>>()
+  for (file_name, contents) in maps {
+    name = MapName.of(file_name) else panic("an example only has map files")
+    map = map_files.parse(contents, name.format) else panic("an example's maps are valid")
+    edit by_name = if name.format is :gid_map { groups } else { users }
+    by_name[name.namespace] = map.ranges
+  }
+
+  users.map((name, ranges) => Namespace { name, users: ranges, groups: groups.get(name) })
 }
 
 test "each viewer gets its own stream, from a file or standard input" with scenarios {
@@ -82,143 +118,6 @@ test "overlapping groups are refused, and quoted as the file has them" with scen
         + " overlap in their host IDs",
     )
     expect read_file("out/web.log") is none
-  })
-}
-
-test "the kernel's uid_map shows the host's users as the container's" with scenarios {
-  with_tool(() => {
-    input = "type=SYSCALL uid=100000 euid=165535 suid=165536 fsuid=0\n"
-    expect run_command("--maps testdata/users_only --out out", input: input) == CommandResult {}
-    expect read_file("out/db.log")
-      == "type=SYSCALL uid=0 euid=65535 suid=65534 orig_suid=165536 fsuid=65534 orig_fsuid=0\n"
-  })
-}
-
-test "a container's users and groups each go through their own map" with scenarios {
-  with_tool(() => {
-    input = """
-      type=SYSCALL auid=4294967295 uid=100033 gid=200033 euid=200033 egid=100033 sgid=4294967295 comm="a gid=200001"
-      type=PATH ouid=165535 ogid=265535
-      type=IPC ouid=165536 ogid=265536
-
-      """
-    expect run_command("--maps testdata/container --out out", input: input) == CommandResult {}
-    expect read_file("out/web.log") == """
-      type=SYSCALL auid=4294967295 uid=33 gid=33 euid=65534 orig_euid=200033 egid=65534 orig_egid=100033 sgid=4294967295 comm="a gid=200001"
-      type=PATH ouid=65535 ogid=65535
-      type=IPC ouid=65534 orig_ouid=165536 ogid=65534 orig_ogid=265536
-
-      """
-  })
-}
-
-test "a viewer's groups depend on its own group map alone, even an empty one" with scenarios {
-  with_tool(() => {
-    input = "type=SYSCALL uid=1000 gid=1000 egid=-1\n"
-    expect run_command("--maps testdata/three_viewers --out out", input: input) == CommandResult {}
-    expect read_file("out/db.log") == "type=SYSCALL uid=0 gid=5 egid=-1\n"
-    expect read_file("out/host.log") == input
-    expect read_file("out/new.log") == "type=SYSCALL uid=7 gid=65534 orig_gid=1000 egid=-1\n"
-  })
-}
-
-test "a record's type decides which map its id goes through" with scenarios {
-  with_tool(() => {
-    input = """
-      type=ADD_GROUP uid=1000 msg='op=add-group id=100004'
-      type=1132 id=100004
-      type=ADD_USER id=100004
-      type=CHGRP_ID id=100004 new_gid=1000
-
-      """
-    expect run_command("--maps testdata/rootless --out out", input: input) == CommandResult {}
-    expect read_file("out/web.log") == """
-      type=ADD_GROUP uid=0 msg='op=add-group id=504'
-      type=1132 id=504
-      type=ADD_USER id=5
-      type=CHGRP_ID id=5 new_gid=0
-
-      """
-  })
-}
-
-test "a type counts after grep's prefix, and as an unknown number" with scenarios {
-  with_tool(() => {
-    input = """
-      audit.log.1:type=USER_LOGIN uid=100000 msg='op=login id=101000'
-      12-type=ADD_GROUP id=200005
-      type=UNKNOWN[1112] id=101000
-      type=UNKNOWN[1116] id=200005
-
-      """
-    expect run_command("--maps testdata/container --out out", input: input) == CommandResult {}
-    expect read_file("out/web.log") == """
-      audit.log.1:type=USER_LOGIN uid=0 msg='op=login id=1000'
-      12-type=ADD_GROUP id=5
-      type=UNKNOWN[1112] id=1000
-      type=UNKNOWN[1116] id=5
-
-      """
-  })
-}
-
-test "a byte order mark is kept, and doesn't hide the type" with scenarios {
-  with_tool(() => {
-    input = "\u{feff}type=USER_LOGIN id=101000\n"
-    expect run_command("--maps testdata/container --out out", input: input) == CommandResult {}
-    expect read_file("out/web.log") == "\u{feff}type=USER_LOGIN id=1000\n"
-  })
-}
-
-test "a type isn't guessed from anything else" with scenarios {
-  with_tool(() => {
-    input = """
-      nametype=USER_LOGIN id=101000
-      pid=1 a:type=USER_LOGIN id=101000
-      type=UNKNOWN[1300] id=101000
-      audit[812]: USER_LOGIN uid=100000 msg='op=login id=101000'
-
-      """
-    expect run_command("--maps testdata/container --out out", input: input) == CommandResult {}
-    expect read_file("out/web.log") == input.replace("uid=100000", "uid=0")
-  })
-}
-
-test "the IDs in a change of group, role or login are rewritten" with scenarios {
-  with_tool(() => {
-    input = """
-      type=CHGRP_ID msg='op=changing new-gid=200005 id=101000'
-      type=ROLE_ASSIGN id=101000
-      type=2311 id=5
-      type=LOGIN old-auid=4294967295 new-auid=101000
-
-      """
-    expect run_command("--maps testdata/container_and_plain --out out", input: input)
-      == CommandResult {}
-    expect read_file("out/db.log") == """
-      type=CHGRP_ID msg='op=changing new-gid=200005 id=7'
-      type=ROLE_ASSIGN id=7
-      type=2311 id=65534 orig_id=5
-      type=LOGIN old-auid=4294967295 new-auid=7
-
-      """
-    expect read_file("out/web.log") == """
-      type=CHGRP_ID msg='op=changing new-gid=5 id=1000'
-      type=ROLE_ASSIGN id=1000
-      type=2311 id=65534 orig_id=5
-      type=LOGIN old-auid=4294967295 new-auid=1000
-
-      """
-  })
-}
-
-test "systemd's n/a is left alone" with scenarios {
-  with_tool(() => {
-    input =
-      "type=USER_AVC uid=100000 msg='avc: denied \{ status } for auid=n/a uid=100033 gid=n/a'\n"
-    expect run_command("--maps testdata/container --out out", input: input) == CommandResult {}
-    expect read_file("out/web.log")
-      == "type=USER_AVC uid=0 msg='avc: denied \{ status } for auid=n/a uid=33 gid=n/a'\n"
   })
 }
 

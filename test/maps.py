@@ -99,6 +99,23 @@ class Maps(unittest.TestCase):
         self.assertEqual((ending.returncode, ending.stderr), (0, b""))
         self.assertEqual({path.name: path.read_text() for path in pathlib.Path("valid.out").iterdir()}, expected)
 
+    def test_typical_maps_in_every_combination(self):
+        """The examples in src/command/ only tell the library the ranges of maps like these."""
+        one_range = [(0, 100000, 65536), (0, 200000, 65536), (0, 200000, 1000), (5, 1000, 1), (7, 1000, 1)]
+        rootless = [[(0, 1000, 1), (1, 100000, 65536)], [(0, 1000, 1), (500, 100000, 1000)]]
+        kernel_maps = [[], [(0, 0, UNSET)], *([each] for each in one_range), *rootless]
+        plain_maps = [[(1000, 0, 1)], [(101000, 7, 1)]]
+        user_maps = [(".uid_map", lines) for lines in kernel_maps] + [(".map", lines) for lines in plain_maps]
+        os.mkdir("typical")
+        for number, (user_map, group_map) in enumerate(itertools.product(user_maps, [None, *kernel_maps])):
+            for suffix, lines in [user_map, (".gid_map", group_map)]:
+                if lines is not None:
+                    padded = "".join("%10d %10d %10d\n" % line for line in lines)
+                    pathlib.Path("typical", f"{number}{suffix}").write_text(padded)
+
+        ending = run("typical")
+        self.assertEqual((ending.returncode, ending.stderr), (0, b""))
+
     def assert_refused(self, folder, suffix, ranges, bad_line):
         write_good_maps(folder, suffix)
         write_map(pathlib.Path(folder, "b" + suffix), [*(spell(each, suffix) for each in ranges), bad_line])

@@ -1,1 +1,0 @@
-101000 7 1

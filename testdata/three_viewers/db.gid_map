@@ -1,1 +1,0 @@
-         5       1000          1

@@ -1,1 +1,0 @@
-         7       1000          1
