@@ -29,18 +29,22 @@ pub fn failure(exit_code: Int, message: Str) -> CommandResult {
   CommandResult { exit_code, stderr: "audit-rewrite: {message}\n" }
 }
 
+pub const cut_off = "the input doesn't end with a newline, so its last record may be cut off"
+
 // Each map file's name and contents, in order of name.
 pub type MapFiles = List<(Text, Text)>
 
 // How a run ended, and the stream that it wrote for each viewer.
 pub data Run { ending: CommandResult = CommandResult {}, streams: List<(Text, Text)> = [] }
 
-// Runs the command with these maps. The library can't see the simulated disk, so it's told their
-// ranges, though it does answer the lookups. test/maps.py has it read such files for itself.
+// Runs the command with these maps. `input` is on standard input, and also in the file "in".
+//
+// The library can't see the simulated disk, so it's told the maps' ranges, though it does answer
+// the lookups. test/maps.py has it read such files for itself.
 pub fn rewrite(maps: MapFiles, input: Str, options: Str = "") -> Run {
   namespaces = namespaces_in(maps)
   var outcome = Run {}
-  scenarios.run(main, autostart: false, () => {
+  scenarios.run(main, autostart: false, files: [("in", input)], () => {
     for (name, contents) in maps { scenarios.write_file("maps/{name}", contents) }
     Library.read_maps.answer_next(namespaces)
     outcome.ending = run_command("--maps maps --out out {options}", input: input)
@@ -121,37 +125,6 @@ test "overlapping groups are refused, and quoted as the file has them" with scen
   })
 }
 
-test "a garbled group stays for a viewer with no group map, whatever others have" with scenarios {
-  with_tool(() => {
-    input = "type=SYSCALL uid=100000 gid=wheel\n"
-    expect run_command("--maps testdata/one_group_map --out out", input: input) == failure(
-      1,
-      "1 user or group field held something other than an ID, and became the overflow ID",
-    )
-    expect read_file("out/db.log") == "type=SYSCALL uid=0 gid=wheel\n"
-    expect read_file("out/web.log") == "type=SYSCALL uid=0 gid=65534 orig_gid=wheel\n"
-  })
-}
-
-test "a garbled group is reported if there's a group map" with scenarios {
-  with_tool(() => {
-    expect run_command("--maps testdata/container --out out", input: "uid=root gid=wheel\n")
-      == failure(
-        1,
-        "2 user or group fields held something other than an ID, and became the overflow ID",
-      )
-    expect read_file("out/web.log") == "uid=65534 orig_uid=root gid=65534 orig_gid=wheel\n"
-  })
-}
-
-test "a garbled group is just text if there's no group map" with scenarios {
-  with_tool(() => {
-    input = "type=SYSCALL uid=100000 gid=wheel\n"
-    expect run_command("--maps testdata/users_only --out out", input: input) == CommandResult {}
-    expect read_file("out/db.log") == "type=SYSCALL uid=0 gid=wheel\n"
-  })
-}
-
 // The maps in testdata/same_numbers show the host's users and groups from 100000 on as 0 to 65535.
 const by_admins =
   "type=SYSCALL auid=700001 uid=100033 euid=700002 suid=700003 fsuid=4294967295 gid=700001\n"
@@ -198,16 +171,6 @@ test "users are kept with either kind of map, even an empty one" with scenarios 
       type=ADD_GROUP auid=700001 id=65534 orig_id=700001
 
       """
-  })
-}
-
-test "a value that only starts with a listed ID is still garbled" with scenarios {
-  with_tool(() => {
-    expect run_keeping("--keep-users 700001", "type=SYSCALL auid=700001 uid=700001x\n") == failure(
-      1,
-      "1 user or group field held something other than an ID, and became the overflow ID",
-    )
-    expect read_file("out/web.log") == "type=SYSCALL auid=700001 uid=65534 orig_uid=700001x\n"
   })
 }
 
@@ -269,47 +232,6 @@ test "an earlier stream is never replaced" with scenarios {
     scenarios.write_file("out/web.log", "earlier\n")
     expect run_command("{command} in") == failure(3, "\"out/web.log\": it already exists")
     expect read_file("out/web.log") == "earlier\n" and read_file("out/db.log") is none
-  })
-}
-
-test "a garbled ID is reported, and doesn't stop the stream" with scenarios {
-  with_tool(() => {
-    expect run_command(command, input: "uid=root\nuid=0\n")
-      == failure(1, "1 user field held something other than an ID, and became the overflow ID")
-    expect read_file("out/web.log") == "uid=65534 orig_uid=root\nuid=100000\n"
-  })
-}
-
-pub const cut_off = "the input doesn't end with a newline, so its last record may be cut off"
-
-test "a last line with no newline is written, and reported" with scenarios {
-  arguments = "--maps testdata/rootless --out out{each("", " log")}"
-  with_tool(() => {
-    input = "type=SYSCALL uid=100033\ntype=SYSCALL uid=1000"
-    scenarios.write_file("log", input)
-    expect run_command(arguments, input: input) == failure(1, cut_off)
-    expect read_file("out/web.log") == "type=SYSCALL uid=34\ntype=SYSCALL uid=0"
-  })
-}
-
-test "a garbled ID is reported beside a record that's cut off" with scenarios {
-  with_tool(() => {
-    input = "type=SYSCALL uid=root\ntype=SYSCALL uid=100033 comm=\"ngi"
-    expect run_command("--maps testdata/container --out out", input: input) == failure(
-      1,
-      "1 user or group field held something other than an ID, and became the overflow ID\n"
-        + "audit-rewrite: {cut_off}",
-    )
-    expect read_file("out/web.log")
-      == "type=SYSCALL uid=65534 orig_uid=root\ntype=SYSCALL uid=33 comm=\"ngi"
-  })
-}
-
-test "another failure keeps its exit code when the last record is cut off" with scenarios {
-  with_tool(() => {
-    Library.translate.answer_next(:ok([:unset]))
-    expect run_command(command, input: "uid=1")
-      == failure(4, "the map library failed: it gave a wrong answer for ID 1 in db")
   })
 }
 

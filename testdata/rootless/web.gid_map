@@ -1,2 +1,0 @@
-         0       1000          1
-       500     100000       1000
