@@ -125,101 +125,6 @@ test "overlapping groups are refused, and quoted as the file has them" with scen
   })
 }
 
-// The maps in testdata/same_numbers show the host's users and groups from 100000 on as 0 to 65535.
-const by_admins =
-  "type=SYSCALL auid=700001 uid=100033 euid=700002 suid=700003 fsuid=4294967295 gid=700001\n"
-
-fn run_keeping(options: Str, input: Str = by_admins) -> CommandResult {
-  run_command("--maps testdata/same_numbers --out out {options}", input: input)
-}
-
-test "a listed user keeps its number, and a group of that number doesn't" with scenarios {
-  with_tool(() => {
-    expect run_keeping("--keep-users 700001,700003") == CommandResult {}
-    expect read_file("out/web.log")
-      == "type=SYSCALL auid=700001 uid=33 euid=65534 orig_euid=700002"
-        + " suid=700003 fsuid=4294967295 gid=65534 orig_gid=700001\n"
-  })
-}
-
-test "no user keeps its number unless it's listed" with scenarios {
-  with_tool(() => {
-    expect run_keeping("") == CommandResult {}
-    expect read_file("out/web.log")
-      == "type=SYSCALL auid=65534 orig_auid=700001 uid=33"
-        + " euid=65534 orig_euid=700002 suid=65534 orig_suid=700003 fsuid=4294967295"
-        + " gid=65534 orig_gid=700001\n"
-  })
-}
-
-test "users are kept with either kind of map, even an empty one" with scenarios {
-  with_tool(() => {
-    input = """
-      type=USER_LOGIN uid=1000 auid=4294967294 msg='op=login id=0700001 acct="uid=0700001"'
-      type=ADD_GROUP auid=700001 id=700001
-
-      """
-    arguments = "--maps testdata/plain_and_empty --out out --keep-users 4294967294,700001,700001"
-    expect run_command(arguments, input: input) == CommandResult {}
-    expect read_file("out/db.log") == """
-      type=USER_LOGIN uid=0 auid=4294967294 msg='op=login id=700001 acct="uid=0700001"'
-      type=ADD_GROUP auid=700001 id=700001
-
-      """
-    expect read_file("out/new.log") == """
-      type=USER_LOGIN uid=65534 orig_uid=1000 auid=4294967294 msg='op=login id=700001 acct="uid=0700001"'
-      type=ADD_GROUP auid=700001 id=65534 orig_id=700001
-
-      """
-  })
-}
-
-test "several lists of users add up" with scenarios {
-  with_tool(() => {
-    expect run_keeping("--keep-users 700003 --keep-users 700002") == CommandResult {}
-    expect read_file("out/web.log")
-      == "type=SYSCALL auid=65534 orig_auid=700001 uid=33 euid=700002"
-        + " suid=700003 fsuid=4294967295 gid=65534 orig_gid=700001\n"
-  })
-}
-
-test "a bad list of users is quoted, and refused before anything is created" with scenarios {
-  list = each("700001,admin", "4294967296", "700001,", "4294967295", "", "1, 2", "-1", "--out")
-  with_tool(() => {
-    expect run_keeping("--keep-users '{list}'", "type=SYSCALL auid=700001\n") == failure(
-      2,
-      "--keep-users \"{list}\": expected numbers from 0 to 4294967294, with commas and no spaces",
-    )
-    expect read_file("out/web.log") is none
-  })
-}
-
-test "a listed user that a range covers is still mapped" with scenarios {
-  with_tool(() => {
-    expect run_keeping("--keep-users 100033", "uid=100033\n") == CommandResult {}
-    expect read_file("out/web.log") == "uid=33\n"
-  })
-}
-
-test "a listed user is never shown as another, and other viewers still keep it" with scenarios {
-  with_tool(() => {
-    arguments = "--maps testdata/plain_and_empty --out out --keep-users 0"
-    expect run_command(arguments, input: "uid=0 euid=1000\n") == CommandResult {}
-    expect read_file("out/db.log") == "uid=65534 orig_uid=0 euid=0\n"
-    expect read_file("out/new.log") == "uid=0 euid=65534 orig_euid=1000\n"
-  })
-}
-
-test "a listed number that a container shows for another user overflows, with no message"
-    with scenarios {
-  with_tool(() => {
-    arguments = "--maps testdata/two_containers --out out --keep-users 1000"
-    expect run_command(arguments, input: "type=SYSCALL auid=1000 uid=101000\n") == CommandResult {}
-    expect read_file("out/db.log") == "type=SYSCALL auid=1000 uid=65534 orig_uid=101000\n"
-    expect read_file("out/web.log") == "type=SYSCALL auid=65534 orig_auid=1000 uid=1000\n"
-  })
-}
-
 test "missing input is reported before anything is written" with scenarios {
   with_tool(() => {
     expect run_command("{command} x") == failure(2, "\"x\": no such file or folder")

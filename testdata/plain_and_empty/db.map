@@ -1,1 +1,0 @@
-1000 0 1

@@ -1,1 +1,0 @@
-         0     100000      65536

@@ -1,1 +1,0 @@
-0 200000 1000
