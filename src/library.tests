@@ -12,7 +12,7 @@ test "a folder's maps are read in order" {
 }
 
 test "a map with overlapping ranges is refused" {
-  expect Library.read_maps(grants.readable("testdata/overlapping")) fails BadMap {
+  expect Library.read_maps(grants.readable("testdata/refused/overlapping")) fails BadMap {
     message: "web.map: the ranges 0 100000 1000 and 999 5000 10 overlap in their inside IDs",
   }
 }

@@ -1,10 +1,15 @@
-// These tests run the real main and the real library, with the maps in testdata/.
+// What the tests in command/ share. They run the real main and the real library on a simulated
+// machine, by `rewrite` for an example, or inside `with_tool` for anything with more steps.
 import server/scenarios {
   CommandResult, HostProcess, becomes_true, read_file, run_command, start_command,
 }
-import ./ids { Range, View }
+import ./ids { Range }
 import ./library { Library, Namespace }
 import ./map_files { MapName }
+
+// testdata/maps has two viewers. db sees user 1000 as 0. web sees users 0 to 999 as 100000 to
+// 100999, and 1000 to 1009 as 5000 to 5009.
+pub const command = "--maps testdata/maps --out out"
 
 pub const sample = "type=SYSCALL auid=4294967295 uid=1000 euid=0\ntype=PATH ouid=1010 ogid=0\n"
 
@@ -14,14 +19,13 @@ pub const for_web =
 pub const for_db = "type=SYSCALL auid=4294967295 uid=0 euid=65534 orig_euid=0\n"
   + "type=PATH ouid=65534 orig_ouid=1010 ogid=0\n"
 
-pub const command = "--maps testdata/maps --out out"
+const testdata = embed "../testdata/"
 
-const samples = embed "../testdata/"
-
-// The library reads the real testdata/, and the program reads a copy on its simulated disk.
+// The library reads the real testdata/, and the program reads a copy on its simulated disk. The
+// file "in" holds `sample`.
 pub fn with_tool(scene: fn()) {
   scenarios.run(main, autostart: false, files: [("in", sample)], () => {
-    for (name, contents) in samples { scenarios.write_file("testdata/{name}", contents) }
+    for (name, contents) in testdata { scenarios.write_file("testdata/{name}", contents) }
     scene()
   })
 }
@@ -75,101 +79,4 @@ fn namespaces_in(maps: MapFiles) -> List<Namespace> {
   }
 
   users.map((name, ranges) => Namespace { name, users: ranges, groups: groups.get(name) })
-}
-
-test "each viewer gets its own stream, from a file or standard input" with scenarios {
-  arguments = each("{command} in", command)
-  with_tool(() => {
-    expect run_command(arguments, input: sample) == CommandResult {}
-    expect read_file("out/web.log") == for_web and read_file("out/db.log") == for_db
-  })
-}
-
-test "no records make empty streams" with scenarios {
-  with_tool(() => {
-    expect run_command(command) == CommandResult {}
-    expect read_file("out/web.log") == ""
-  })
-}
-
-test "overlapping ranges are refused before anything is written" with scenarios {
-  with_tool(() => {
-    expect run_command("--maps testdata/overlapping --out out in") == failure(
-      2,
-      "testdata/overlapping: web.map: the ranges 0 100000 1000 and 999 5000 10"
-        + " overlap in their inside IDs",
-    )
-    expect read_file("out/db.log") is none and read_file("out/web.log") is none
-  })
-}
-
-test "a namespace with both user maps is refused before anything is written" with scenarios {
-  with_tool(() => {
-    expect run_command("--maps testdata/two_user_maps --out out in") == failure(
-      2,
-      "testdata/two_user_maps: web.map and web.uid_map: a viewer can only have one user map",
-    )
-    expect read_file("out/web.log") is none
-  })
-}
-
-test "a group map with no user map is refused before anything is written" with scenarios {
-  with_tool(() => {
-    expect run_command("--maps testdata/no_user_map --out out in") == failure(
-      2,
-      "testdata/no_user_map: web.gid_map: there's no web.uid_map or web.map beside it",
-    )
-    expect read_file("out/db.log") is none and read_file("out/web.log") is none
-  })
-}
-
-test "overlapping groups are refused, and quoted as the file has them" with scenarios {
-  with_tool(() => {
-    expect run_command("--maps testdata/overlapping_groups --out out in") == failure(
-      2,
-      "testdata/overlapping_groups: web.gid_map: the ranges 0 100000 1000 and 1000 100999 10"
-        + " overlap in their host IDs",
-    )
-    expect read_file("out/web.log") is none
-  })
-}
-
-test "missing input is reported before anything is written" with scenarios {
-  with_tool(() => {
-    expect run_command("{command} x") == failure(2, "\"x\": no such file or folder")
-    expect read_file("out/db.log") is none
-  })
-}
-
-test "an earlier stream is never replaced" with scenarios {
-  with_tool(() => {
-    scenarios.write_file("out/web.log", "earlier\n")
-    expect run_command("{command} in") == failure(3, "\"out/web.log\": it already exists")
-    expect read_file("out/web.log") == "earlier\n" and read_file("out/db.log") is none
-  })
-}
-
-test "a record is written as soon as it's whole, and no sooner" with scenarios {
-  with_tool(() => {
-    process = start_command(command)
-    process.type_text("uid=1\nuid=10")
-    expect becomes_true(5s, () => read_file("out/web.log") == "uid=100001\n")
-    process.type_text("0")
-    process.type_text("1\nuid=2")
-    expect becomes_true(5s, () => read_file("out/web.log") == "uid=100001\nuid=5001\n")
-    process.close_input()
-    expect process.wait_for_exit(5s) == 1
-    expect read_file("out/web.log") == "uid=100001\nuid=5001\nuid=100002"
-  })
-}
-
-test "of two runs into one folder at once, only one writes" with scenarios {
-  with_tool(() => {
-    runs = [1, 2].map(id => start_command(command, piped_input: "uid={id}\n".bytes))
-    codes = runs.map(process => process.wait_for_exit(1m) else panic("it didn't end"))
-    expect codes.sorted() == [0, 3]
-    winner = if codes[0] == 0 { 1 } else { 2 }
-    expect read_file("out/web.log") == "uid=10000{winner}\n"
-    expect read_file("out/db.log") == "uid=65534 orig_uid={winner}\n"
-  })
 }
