@@ -98,7 +98,7 @@ NOTES.md lists the user and group fields, and the smaller rules.
 
 **Only tested:**
 - That the library accepts valid maps and gives answers that pass, so that a good run does succeed. test/maps.py has it read generated map files.
-- Carrying on after a crash. test/crash.sh kills the real library between calls and during one, after changing and deleting the map files. test/faults.sh gives it bugs that crash it or make it wrong. test/slow_restart.py pauses it at each stage of a restart, and has it reload 300 viewers with 18,000 kept users. test/open_files.py kills it with every number of viewers up to a limit on open files.
+- Carrying on after a crash. test/crashes.py kills the real library between calls and during one, after changing and deleting the map files. test/library_bugs.py gives it bugs that crash it or make it wrong. test/slow_restart.py pauses it at each stage of a restart, and has it reload 300 viewers with 18,000 kept users. test/open_files.py kills it with every number of viewers up to a limit on open files.
 - That a map which isn't a regular file, or a FILE that's a folder, is refused before anything is created.
 - Which exit code and message each problem gets, including 1 as against 0 and the count of fields in its message.
 - Reading the command line, including that each use of `--keep-users` gives one list.

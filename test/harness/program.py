@@ -46,6 +46,14 @@ def command_line(program, arguments, max_files):
     return [*limit, program, *arguments.split()]
 
 
+def expect_exit(code, arguments, saying="", program=PROGRAM, max_files=None, timeout=TIMEOUT, **options):
+    """Runs the program to its end, and returns what it printed. `options` are for subprocess.run."""
+    command = command_line(program, arguments, max_files)
+    ending = subprocess.run(command, capture_output=True, timeout=timeout, **options)
+    check_ending((ending.returncode, ending.stderr.decode()), code, saying)
+    return ending
+
+
 def children(pid):
     return [int(child) for child in subprocess.run(["pgrep", "-P", str(pid)], capture_output=True).stdout.split()]
 
