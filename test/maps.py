@@ -10,8 +10,9 @@ import os
 import pathlib
 import random
 import socket
-import subprocess
 import unittest
+
+from harness.program import expect_exit
 
 UNSET = 4294967295
 IDS = [*range(30), 65534, *range(UNSET - 30, UNSET + 1)]
@@ -56,11 +57,11 @@ def write_map(path, lines):
     path.write_bytes(rng.choice([contents, contents.rstrip(b"\r\n")]))
 
 
-def run(folder, timeout=120):
-    command = [os.environ["PROGRAM"], "--maps", folder, "--out", f"{folder}.out", "records"]
+def run(folder, exit_code, saying="", timeout=120):
     # The limit stops a library that reads an endless file before it has all of the machine's memory.
     environment = {**os.environ, "STET_FOREIGN_MB": "2000"}
-    return subprocess.run(command, capture_output=True, timeout=timeout, env=environment)
+    arguments = f"--maps {folder} --out {folder}.out records"
+    return expect_exit(exit_code, arguments, saying, timeout=timeout, env=environment)
 
 
 def install_map(folder, name, suffix):
@@ -95,8 +96,7 @@ class Maps(unittest.TestCase):
         for other in [".map", "..map", ".uid_map", "..gid_map", "uid_map", "a.MAP", "a.map~", "map", os.fsdecode(b"\xff")]:
             pathlib.Path("valid", other).write_text("not a map")
 
-        ending = run("valid")
-        self.assertEqual((ending.returncode, ending.stderr), (0, b""))
+        self.assertEqual(run("valid", 0).stderr, b"")
         self.assertEqual({path.name: path.read_text() for path in pathlib.Path("valid.out").iterdir()}, expected)
 
     def test_typical_maps_in_every_combination(self):
@@ -113,18 +113,16 @@ class Maps(unittest.TestCase):
                     padded = "".join("%10d %10d %10d\n" % line for line in lines)
                     pathlib.Path("typical", f"{number}{suffix}").write_text(padded)
 
-        ending = run("typical")
-        self.assertEqual((ending.returncode, ending.stderr), (0, b""))
+        self.assertEqual(run("typical", 0).stderr, b"")
 
     def assert_refused(self, folder, suffix, ranges, bad_line):
         write_good_maps(folder, suffix)
         write_map(pathlib.Path(folder, "b" + suffix), [*(spell(each, suffix) for each in ranges), bad_line])
         with self.subTest(suffix=suffix, line=bad_line):
-            self.assert_blames_b(folder, suffix, run(folder))
+            self.assert_blames(folder, f": b{suffix}")
 
-    def assert_blames_b(self, folder, suffix, ending):
-        self.assertEqual(ending.returncode, 2, ending.stderr)
-        self.assertIn(f": b{suffix}: ".encode(), ending.stderr)
+    def assert_blames(self, folder, culprit, **options):
+        run(folder, 2, f"{culprit}: ", **options)
         self.assertFalse(os.path.exists(f"{folder}.out"))
 
     def test_one_bad_line_refuses_the_run(self):
@@ -145,10 +143,7 @@ class Maps(unittest.TestCase):
             folder = f"name{suffix}"
             write_good_maps(folder, suffix)
             write_map(pathlib.Path(folder, os.fsdecode(b"\xff") + suffix), [b"0 0 1"])
-            ending = run(folder)
-            self.assertEqual(ending.returncode, 2, ending.stderr)
-            self.assertIn(f"xff{suffix}: ".encode(), ending.stderr)
-            self.assertFalse(os.path.exists(f"{folder}.out"))
+            self.assert_blames(folder, f"xff{suffix}")
 
     def test_anything_but_a_regular_file_refuses_the_run(self):
         def busy_pipe(path):
@@ -176,7 +171,7 @@ class Maps(unittest.TestCase):
                     os.symlink(name, f"{folder}/b{suffix}")
                 else:
                     make(f"{folder}/b{suffix}")
-                self.assert_blames_b(folder, suffix, run(folder, timeout=20))
+                self.assert_blames(folder, f": b{suffix}", timeout=20)
 
 
 if __name__ == "__main__":
