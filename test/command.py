@@ -28,7 +28,7 @@ class InOwnFolder(unittest.TestCase):
 
     def assert_writes(self, streams, arguments, **options):
         out = tempfile.mkdtemp(dir=".") + "/out"
-        expect_exit(0, f"--out {out} {arguments}", **options)
+        self.assertEqual(expect_exit(0, f"--out {out} {arguments}", **options).stdout, b"")
         self.assertEqual(files_in(out), streams)
 
     def assert_refused(self, arguments, saying="", **options):
@@ -98,6 +98,37 @@ class Files(InOwnFolder):
 
     def test_help(self):
         self.assertIn(b"usage", expect_exit(0, "--help").stdout)
+
+
+class MapsFolders(InOwnFolder):
+    files = {"in": "type=SYSCALL uid=100033\n"}
+
+    def test_comments_and_other_files_are_ignored_and_so_is_standard_input_beside_a_file(self):
+        write_files({
+            "maps/web.map": "# people\r\n1000\t5000 10 # staff\r\n\r\n0 4000 01000",
+            "maps/web.map~": "not a map\n",
+            "maps/db.uidmap": "0 100000 65536\n",
+            "audit.log": "type=SYSCALL auid=0 uid=999 euid=1000 suid=1009 fsuid=1010\n",
+        })
+        web = b"type=SYSCALL auid=4000 uid=4999 euid=5000 suid=5009 fsuid=65534 orig_fsuid=1010\n"
+        self.assert_writes({"web.log": web}, "--maps maps audit.log", input=b"type=SYSCALL uid=1\n")
+
+    def test_a_new_viewer_gets_no_stream_if_another_has_one_already(self):
+        write_files({"maps/app.uid_map": "0 100000 65536\n", "maps/web.map": "0 4000 1000\n", "out/web.log": "earlier\n"})
+        expect_exit(3, "--maps maps --out out in", "web.log")
+        self.assertEqual(files_in("out"), {"web.log": b"earlier\n"})
+
+    def test_a_range_that_reaches_the_unset_id_is_refused(self):
+        write_files({"maps/db.map": "1000 0 1\n", "maps/web.uid_map": "0 4294967290 6\n"})
+        self.assert_refused("--maps maps in", "0 4294967290 6")
+
+    def test_a_folder_with_no_maps_is_refused(self):
+        write_files({"maps/web.txt": "0 100000 65536\n", "maps/.map": "0 100000 65536\n"})
+        self.assert_refused("--maps maps in", "NAMESPACE.uid_map")
+
+    def test_missing_input_is_named(self):
+        write_files({"maps/web.uid_map": "0 100000 65536\n"})
+        self.assert_refused("--maps maps missing.log", "missing.log", input=b"type=SYSCALL uid=100033\n")
 
 
 class ReadmeExamples(InOwnFolder):

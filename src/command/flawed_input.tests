@@ -21,6 +21,20 @@ test "a garbled ID is reported, and doesn't stop the stream" with scenarios {
   }
 }
 
+test "each garbled field is counted once, however many viewers there are" with scenarios {
+  maps: MapFiles = [("db.map", "1000 0 1")]
+  input = "type=SYSCALL uid=4294967296 euid=-2 suid=+1000\ntype=SYSCALL uid=1000\n"
+  first = "type=SYSCALL uid=65534 orig_uid=4294967296 euid=65534 orig_euid=-2"
+    + " suid=65534 orig_suid=+1000\n"
+  expect rewrite(maps + users_only, input) == Run {
+    ending: garbled("3 user fields"),
+    streams: [
+      ("db", first + "type=SYSCALL uid=0\n"),
+      ("web", first + "type=SYSCALL uid=65534 orig_uid=1000\n"),
+    ],
+  }
+}
+
 test "a garbled group is reported if there's a group map" with scenarios {
   expect rewrite(container, "uid=root gid=wheel\n") == Run {
     ending: garbled("2 user or group fields"),

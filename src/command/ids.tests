@@ -2,12 +2,13 @@
 import server/scenarios
 import ../main { MapFiles, Run, rewrite }
 
+const users_only: MapFiles = [("web.uid_map", "0 100000 65536")]
 const container: MapFiles = [("web.gid_map", "0 200000 65536"), ("web.uid_map", "0 100000 65536")]
 
 test "the kernel's uid_map shows the host's users as the container's" with scenarios {
   input = "type=SYSCALL uid=100000 euid=165535 suid=165536 fsuid=0\n"
-  db = "type=SYSCALL uid=0 euid=65535 suid=65534 orig_suid=165536 fsuid=65534 orig_fsuid=0\n"
-  expect rewrite([("db.uid_map", "0 100000 65536")], input) == Run { streams: [("db", db)] }
+  web = "type=SYSCALL uid=0 euid=65535 suid=65534 orig_suid=165536 fsuid=65534 orig_fsuid=0\n"
+  expect rewrite(users_only, input) == Run { streams: [("web", web)] }
 }
 
 test "a container's users and groups each go through their own map" with scenarios {
@@ -127,4 +128,27 @@ test "systemd's n/a is left alone" with scenarios {
   input = "type=USER_AVC uid=100000 msg='avc: denied \{ status } for auid=n/a uid=100033 gid=n/a'\n"
   web = "type=USER_AVC uid=0 msg='avc: denied \{ status } for auid=n/a uid=33 gid=n/a'\n"
   expect rewrite(container, input) == Run { streams: [("web", web)] }
+}
+
+test "fields are found among quotes and brackets, and line endings are kept" with scenarios {
+  input = """
+    type=SYSCALL comm="a uid=100005 exe="/bin/ls" auid=100006\u{1d}UID="root"\r
+
+    type=USER_AVC msg='avc: (sauid=100081, uid=0100033) ouid='100033' uuid=100001'
+
+    """
+  web = """
+    type=SYSCALL comm="a uid=5 exe="/bin/ls" auid=6\u{1d}UID="root"\r
+
+    type=USER_AVC msg='avc: (sauid=81, uid=33) ouid='100033' uuid=100001'
+
+    """
+  expect rewrite(users_only, input) == Run { streams: [("web", web)] }
+}
+
+test "a mapped 65534 has no original, and a field that names nobody stays" with scenarios {
+  nobody = "type=OBJ_PID oauid=-1 auid=unset ouid=? obj_uid= sauid=04294967295\n"
+  input = "type=SYSCALL uid=165534 euid=65534 orig_suid=100001\n" + nobody
+  web = "type=SYSCALL uid=65534 euid=65534 orig_euid=65534 orig_suid=100001\n" + nobody
+  expect rewrite(users_only, input) == Run { streams: [("web", web)] }
 }
