@@ -15,7 +15,8 @@ import stat
 UNSET_ID = 4294967295
 OVERFLOW_ID = 65534
 
-Range = collections.namedtuple("Range", "inside outside count")
+# `count` IDs from `recorded` on, as a record has them, which are shown as the IDs from `shown` on.
+Range = collections.namedtuple("Range", "recorded shown count")
 
 # `range` is the range that covers the ID that was asked about, or None if there's none.
 Translation = collections.namedtuple("Translation", "id range")
@@ -30,24 +31,24 @@ class MapError(Exception):
     """A map can't be read, or isn't valid."""
 
 
-class Layout(collections.namedtuple("Layout", "inside outside is_swapped")):
-    """What a kind of file calls the two sides of a range, and whether the outside comes first."""
+class Layout(collections.namedtuple("Layout", "recorded shown is_swapped")):
+    """What a kind of file calls the two sides of a range, and whether the shown side comes first."""
 
     def reorder(self, first, second, count):
         """Turns a line's columns into a Range's fields, or the other way round."""
         return (second, first, count) if self.is_swapped else (first, second, count)
 
     def heading(self):
-        return " ".join(self.reorder(self.inside, self.outside, "count")).upper()
+        return " ".join(self.reorder(self.recorded, self.shown, "count")).upper()
 
     def quote(self, range):
         return "%d %d %d" % self.reorder(*range)
 
 
-PLAIN = Layout(inside="inside", outside="outside", is_swapped=False)
+PLAIN = Layout(recorded="inside", shown="outside", is_swapped=False)
 
 # Records hold the host's IDs, so those are the ones to look up.
-KERNEL = Layout(inside="host", outside="container", is_swapped=True)
+KERNEL = Layout(recorded="host", shown="container", is_swapped=True)
 
 LAYOUTS = {".map": PLAIN, ".uid_map": KERNEL, ".gid_map": KERNEL}
 
@@ -60,9 +61,9 @@ class IdMap:
         self.ranges = tuple(sorted(ranges))
         for each in self.ranges:
             _check_bounds(each, layout)
-        _check_no_overlap(self.ranges, "inside", layout)
-        _check_no_overlap(self.ranges, "outside", layout)
-        self._starts = [each.inside for each in self.ranges]
+        _check_no_overlap(self.ranges, "recorded", layout)
+        _check_no_overlap(self.ranges, "shown", layout)
+        self._starts = [each.recorded for each in self.ranges]
 
     def translate(self, id):
         if id == UNSET_ID:
@@ -70,9 +71,9 @@ class IdMap:
         position = bisect.bisect_right(self._starts, id)
         if position > 0:
             nearest = self.ranges[position - 1]
-            offset = id - nearest.inside
+            offset = id - nearest.recorded
             if offset < nearest.count:
-                return Translation(nearest.outside + offset, nearest)
+                return Translation(nearest.shown + offset, nearest)
         return Translation(OVERFLOW_ID, None)
 
 
@@ -142,7 +143,7 @@ def _check_bounds(range, layout):
     if range.count < 1:
         raise MapError("the range %s is empty" % layout.quote(range))
     # No range may include the unset ID, or a real user could be shown as nobody having logged in.
-    for start in (range.inside, range.outside):
+    for start in (range.recorded, range.shown):
         if start < 0 or start + range.count > UNSET_ID:
             raise MapError("the range %s isn't within 0 to %d" % (layout.quote(range), UNSET_ID - 1))
 

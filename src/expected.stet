@@ -42,9 +42,9 @@ pub spec fn value(name: [u8], original: [u8], ranges: [Range]) -> [u8] {
   overflow = "65534 orig_".bytes + name + "=".bytes + original
   id = ids.number_in(original) else return overflow
   if id == 4_294_967_295 { return original }
-  range =
-    ranges.first_where(each => each.inside <= id < each.inside + each.count) else return overflow
-  signed_decimal(range.outside + (id - range.inside))
+  range = ranges.first_where(each => each.recorded <= id < each.recorded + each.count)
+    else return overflow
+  signed_decimal(range.shown + (id - range.recorded))
 }
 
 pub spec fn names_nobody(original: [u8]) -> Bool { original is "-1" | "unset" | "n/a" | "?" | "" }

@@ -25,14 +25,16 @@ pub fn parse_number(text: [u8]) -> u32? {
   u32.of(try text.parse_digits(10))
 }
 
-// `count` IDs from `inside` on, which are shown as the IDs from `outside` on.
-pub data Range { inside: Id, outside: Id, count: u32 }
-  where count >= 1, Int(inside) + count <= unset_id, Int(outside) + count <= unset_id
+// `count` IDs from `recorded` on, as a record has them, which a viewer sees as the IDs from `shown`
+// on. In the kernel's maps, `recorded` is the host's ID and `shown` is the container's. A .map and
+// SPEC.md call them the inside and the outside, in that order.
+pub data Range { recorded: Id, shown: Id, count: u32 }
+  where count >= 1, Int(recorded) + count <= unset_id, Int(shown) + count <= unset_id
 
-fn Range.covers(self, id: Id) -> Bool { @inside <= id and id - @inside < @count }
+fn Range.covers(self, id: Id) -> Bool { @recorded <= id and id - @recorded < @count }
 
 pub fn Range.maps(self, id: Id, shown: Id) -> Bool {
-  @covers(id) and shown == @outside + (id - @inside)
+  @covers(id) and shown == @shown + (id - @recorded)
 }
 
 // How one viewer sees an ID. A mapped ID comes with the range that it's from.
@@ -43,10 +45,10 @@ pub spec fn is_right(ranges: [Range], id: Id, view: View) -> Bool {
   match view {
     :unset => id == 4_294_967_295
     :mapped(shown, range) => ranges.has(range)
-      and range.inside <= id < range.inside + range.count
-      and shown == range.outside + (id - range.inside)
+      and range.recorded <= id < range.recorded + range.count
+      and shown == range.shown + (id - range.recorded)
     :overflow => id != 4_294_967_295
-      and every range in ranges { not (range.inside <= id < range.inside + range.count) }
+      and every range in ranges { not (range.recorded <= id < range.recorded + range.count) }
   }
 }
 
@@ -59,62 +61,64 @@ spec fn are_apart(a: Int, a_count: Int, b: Int, b_count: Int) -> Bool {
   a + a_count <= b or b + b_count <= a
 }
 
-// Whether no two of the ranges share an inside ID or an outside ID.
+// Whether no two of the ranges share a recorded ID or a shown ID.
 pub spec fn has_no_overlap(ranges: [Range]) -> Bool {
   every j in 0..ranges.size {
     every i in 0..j {
-      are_apart(ranges[i].inside, ranges[i].count, ranges[j].inside, ranges[j].count)
-        and are_apart(ranges[i].outside, ranges[i].count, ranges[j].outside, ranges[j].count)
+      are_apart(ranges[i].recorded, ranges[i].count, ranges[j].recorded, ranges[j].count)
+        and are_apart(ranges[i].shown, ranges[i].count, ranges[j].shown, ranges[j].count)
     }
   }
 }
 
 pub spec fn is_in_order(ranges: [Range]) -> Bool {
   every j in 0..ranges.size {
-    every i in 0..j { ranges[i].inside <= ranges[j].inside }
+    every i in 0..j { ranges[i].recorded <= ranges[j].recorded }
   }
 }
 
 // Stet's own copy of a map, which the library's answers are checked against.
 pub type IdMap { pub readonly ranges: List<Range> }
-  // The ranges are in order, and share no inside ID.
+  // The ranges are in order, and share no recorded ID.
   claim every j in 0..@ranges.size {
-    every i in 0..j { @ranges[i].inside + @ranges[i].count <= @ranges[j].inside }
+    every i in 0..j {
+      @ranges[i].recorded + @ranges[i].count <= @ranges[j].recorded
+    }
   }
-  // They share no outside ID.
+  // They share no shown ID.
   claim every a in @ranges {
-    every b in @ranges { a == b or are_apart(a.outside, a.count, b.outside, b.count) }
+    every b in @ranges { a == b or are_apart(a.shown, a.count, b.shown, b.count) }
   }
 
-// Returns none unless the ranges are in order of their inside IDs, and don't overlap.
+// Returns none unless the ranges are in order of their recorded IDs, and don't overlap.
 pub fn IdMap.of(ranges: [Range]) -> IdMap? {
   claim (result is not none) == (is_in_order(ranges) and has_no_overlap(ranges))
   claim if result is some(map) { map.ranges == ranges }
 
-  by_outside = ranges.sorted_by(range => range.outside)
-  if not (ascends_inside(ranges) and ascends_outside(by_outside)) { return none }
+  by_shown = ranges.sorted_by(range => range.shown)
+  if not (ascends_recorded(ranges) and ascends_shown(by_shown)) { return none }
   IdMap { ranges }
 }
 
-fn ascends_inside(ranges: [Range]) -> Bool {
+fn ascends_recorded(ranges: [Range]) -> Bool {
   claim result == every j in 0..ranges.size {
-    every i in 0..j { ranges[i].inside + ranges[i].count <= ranges[j].inside }
+    every i in 0..j { ranges[i].recorded + ranges[i].count <= ranges[j].recorded }
   }
 
   for at in 1..ranges.size {
-    if ranges[at - 1].inside + ranges[at - 1].count > ranges[at].inside { return false }
+    if ranges[at - 1].recorded + ranges[at - 1].count > ranges[at].recorded { return false }
   }
 
   true
 }
 
-fn ascends_outside(ranges: [Range]) -> Bool {
+fn ascends_shown(ranges: [Range]) -> Bool {
   claim result == every j in 0..ranges.size {
-    every i in 0..j { ranges[i].outside + ranges[i].count <= ranges[j].outside }
+    every i in 0..j { ranges[i].shown + ranges[i].count <= ranges[j].shown }
   }
 
   for at in 1..ranges.size {
-    if ranges[at - 1].outside + ranges[at - 1].count > ranges[at].outside { return false }
+    if ranges[at - 1].shown + ranges[at - 1].count > ranges[at].shown { return false }
   }
 
   true
@@ -138,7 +142,7 @@ fn IdMap.range_covering(self, id: Id) -> Range? {
     if range.covers(id) { result == range }
   }
 
-  after = @ranges.partition_point(range => range.inside <= id)
+  after = @ranges.partition_point(range => range.recorded <= id)
   nearest = try @ranges.get(after - 1)
   if nearest.covers(id) { nearest } else { none }
 }
@@ -149,8 +153,8 @@ pub fn IdMap.keeping(self, listed: [KeptId]) -> IdMap {
   claim keeps(@ranges, listed, result.ranges)
   claim never panics
 
-  added = @free_among(listed).map(id => Range { inside: id, outside: id, count: 1 })
-  IdMap.of((@ranges + added).sorted_by(range => range.inside))
+  added = @free_among(listed).map(id => Range { recorded: id, shown: id, count: 1 })
+  IdMap.of((@ranges + added).sorted_by(range => range.recorded))
     else panic("the added ranges overlap nothing")
 }
 
@@ -158,36 +162,34 @@ fn IdMap.free_among(self, listed: [KeptId]) -> List<KeptId> {
   claim every id: KeptId { result.has(id) == (listed.has(id) and is_free(@ranges, id)) }
   claim result.all_distinct(id => id)
 
-  by_outside = @ranges.sorted_by(range => range.outside)
+  by_shown = @ranges.sorted_by(range => range.shown)
   var free = Set<KeptId>()
   for at, id in listed {
     invariant every each: KeptId {
       free.has(each) == (listed[..at].has(each) and is_free(@ranges, each))
     }
 
-    if @range_covering(id) is none and not has_outside(by_outside, id) { free.add(id) }
+    if @range_covering(id) is none and not has_shown(by_shown, id) { free.add(id) }
   }
 
   free.keys()
 }
 
-fn has_outside(by_outside: [Range], id: Id) -> Bool {
-  proved require every j in 0..by_outside.size {
-    every i in 0..j {
-      by_outside[i].outside + by_outside[i].count <= by_outside[j].outside
-    }
+fn has_shown(by_shown: [Range], id: Id) -> Bool {
+  proved require every j in 0..by_shown.size {
+    every i in 0..j { by_shown[i].shown + by_shown[i].count <= by_shown[j].shown }
   }
 
-  claim result == any range in by_outside { range.outside <= id < range.outside + range.count }
+  claim result == any range in by_shown { range.shown <= id < range.shown + range.count }
 
-  after = by_outside.partition_point(range => range.outside <= id)
-  by_outside.get(after - 1) is some(nearest) and id - nearest.outside < nearest.count
+  after = by_shown.partition_point(range => range.shown <= id)
+  by_shown.get(after - 1) is some(nearest) and id - nearest.shown < nearest.count
 }
 
 // Whether `ranges` has those in `own`, one for each listed ID that's free, and no others.
 pub spec fn keeps(own: [Range], listed: [KeptId], ranges: [Range]) -> Bool {
   added =
-    listed.filter(id => is_free(own, id)).map(id => Range { inside: id, outside: id, count: 1 })
+    listed.filter(id => is_free(own, id)).map(id => Range { recorded: id, shown: id, count: 1 })
   (every range in own + added { ranges.has(range) })
     and every range in ranges { own.has(range) or added.has(range) }
 }
@@ -195,8 +197,8 @@ pub spec fn keeps(own: [Range], listed: [KeptId], ranges: [Range]) -> Bool {
 // Whether no range covers `id`, or shows any ID as it.
 pub spec fn is_free(ranges: [Range], id: Id) -> Bool {
   every range in ranges {
-    not (range.inside <= id < range.inside + range.count)
-      and not (range.outside <= id < range.outside + range.count)
+    not (range.recorded <= id < range.recorded + range.count)
+      and not (range.shown <= id < range.shown + range.count)
   }
 }
 

@@ -1,13 +1,13 @@
-const low = Range { inside: 0, outside: 100, count: 10 }
-const high = Range { inside: 10, outside: 90, count: 10 }
+const low = Range { recorded: 0, shown: 100, count: 10 }
+const high = Range { recorded: 10, shown: 90, count: 10 }
 
 test "ranges may touch, but not overlap or be out of order" {
   expect IdMap.of([]) is not none
   expect IdMap.of([low, high]) is not none
   expect IdMap.of([high, low]) is none
   expect IdMap.of([low, low]) is none
-  expect IdMap.of([low, Range { ..high, inside: 9 }]) is none
-  expect IdMap.of([low, Range { ..high, outside: 91 }]) is none
+  expect IdMap.of([low, Range { ..high, recorded: 9 }]) is none
+  expect IdMap.of([low, Range { ..high, shown: 91 }]) is none
 }
 
 test "only the right answer is confirmed" {
@@ -17,13 +17,13 @@ test "only the right answer is confirmed" {
 
   expect not map.confirms(9, :mapped(108, low))
   expect not map.confirms(10, :mapped(110, low))
-  expect not map.confirms(20, :mapped(7, Range { inside: 20, outside: 7, count: 1 }))
+  expect not map.confirms(20, :mapped(7, Range { recorded: 20, shown: 7, count: 1 }))
   expect not map.confirms(19, :overflow)
   expect not map.confirms(unset_id, :overflow)
   expect not map.confirms(20, :unset)
 }
 
-fn as_itself(id: KeptId) -> Range { Range { inside: id, outside: id, count: 1 } }
+fn as_itself(id: KeptId) -> Range { Range { recorded: id, shown: id, count: 1 } }
 
 test "each listed ID gets one range, in order" {
   map = IdMap.of([low, high]) else panic("these ranges don't overlap")

@@ -34,7 +34,7 @@ def to_ranges(id_map: idmap.IdMap | None) -> list[Range] | None:
 def to_id_map(ranges: list[Range] | None) -> idmap.IdMap | None:
     if ranges is None:
         return None
-    return idmap.IdMap(idmap.Range(each.inside, each.outside, each.count) for each in ranges)
+    return idmap.IdMap(idmap.Range(each.recorded, each.shown, each.count) for each in ranges)
 
 
 def to_view(translation: idmap.Translation) -> View:

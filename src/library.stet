@@ -2,7 +2,7 @@
 import grants
 import ./ids { Id, IdKind, Range, View }
 
-// A namespace's ranges, in order of their inside IDs. It needn't have a group map.
+// A namespace's ranges, in order of their recorded IDs. It needn't have a group map.
 pub data Namespace { name: Text, users: List<Range>, groups: List<Range>? = none }
 
 pub data BadMap { message: Text }

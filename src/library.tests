@@ -1,12 +1,12 @@
 import sim
 import tasks
 
-const system_users = Range { inside: 0, outside: 100_000, count: 1000 }
-const people = Range { inside: 1000, outside: 5000, count: 10 }
+const system_users = Range { recorded: 0, shown: 100_000, count: 1000 }
+const people = Range { recorded: 1000, shown: 5000, count: 10 }
 
 test "a folder's maps are read in order" {
   expect Library.read_maps(grants.readable("testdata/maps")) == [
-    Namespace { name: "db", users: [Range { inside: 1000, outside: 0, count: 1 }] },
+    Namespace { name: "db", users: [Range { recorded: 1000, shown: 0, count: 1 }] },
     Namespace { name: "web", users: [system_users, people] },
   ]
 }
@@ -26,8 +26,8 @@ test "each namespace has its own view" {
 
 test "users and groups each have their own map" {
   namespaces = Namespaces.load(Library.read_maps(grants.readable("testdata/container")))
-  users = Range { inside: 100_000, outside: 0, count: 65_536 }
-  groups = Range { ..users, inside: 200_000 }
+  users = Range { recorded: 100_000, shown: 0, count: 65_536 }
+  groups = Range { ..users, recorded: 200_000 }
   expect namespaces.translate("web", :user, [100_033, 200_033])
     == :ok([:mapped(33, users), :overflow])
   expect namespaces.translate("web", :group, [100_033, 200_033])

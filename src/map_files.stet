@@ -22,11 +22,11 @@ spec fn words_on(line: [u8]) -> List<List<u8>> {
 spec fn range_on(line: [u8], format: Format) -> Range? {
   words = words_on(line)
   if words.size != 3 { return none }
-  inside = try ids.number_in(words[if format is :map { 0 } else { 1 }])
-  outside = try ids.number_in(words[if format is :map { 1 } else { 0 }])
+  recorded = try ids.number_in(words[if format is :map { 0 } else { 1 }])
+  shown = try ids.number_in(words[if format is :map { 1 } else { 0 }])
   count = try ids.number_in(words[2])
-  if count == 0 or inside + count > 4_294_967_295 or outside + count > 4_294_967_295 { return none }
-  Range { inside, outside, count }
+  if count == 0 or recorded + count > 4_294_967_295 or shown + count > 4_294_967_295 { return none }
+  Range { recorded, shown, count }
 }
 
 pub spec fn listed_ranges(contents: [u8], format: Format) -> List<Range> {
@@ -53,7 +53,7 @@ pub fn parse(contents: [u8], format: Format) -> IdMap? {
   claim if result is some(map) { describes(contents, format, map.ranges) }
 
   ranges = try parse_ranges(contents, format)
-  IdMap.of(ranges.sorted_by(range => range.inside))
+  IdMap.of(ranges.sorted_by(range => range.recorded))
 }
 
 fn parse_ranges(contents: [u8], format: Format) -> List<Range>? {
@@ -72,16 +72,16 @@ fn parse_range(line: [u8], format: Format) -> Range? {
   claim result == range_on(line, format)
 
   [first, second, third] = split_words(line) else return none
-  (inside_word, outside_word) = match format {
+  (recorded_word, shown_word) = match format {
     :map => (first, second)
     :uid_map | :gid_map => (second, first)
   }
 
-  inside = try ids.parse_number(inside_word)
-  outside = try ids.parse_number(outside_word)
+  recorded = try ids.parse_number(recorded_word)
+  shown = try ids.parse_number(shown_word)
   count = try ids.parse_number(third)
-  if count == 0 or count > ids.unset_id - max(inside, outside) { return none }
-  Range { inside, outside, count }
+  if count == 0 or count > ids.unset_id - max(recorded, shown) { return none }
+  Range { recorded, shown, count }
 }
 
 fn split_words(line: [u8]) -> List<[u8]> {

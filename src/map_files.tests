@@ -1,5 +1,5 @@
 fn ranges_in(contents: [u8], format: Format = :map) -> List<(u32, u32, u32)>? {
-  (try parse(contents, format)).ranges.map(range => (range.inside, range.outside, range.count))
+  (try parse(contents, format)).ranges.map(range => (range.recorded, range.shown, range.count))
 }
 
 test "ranges may come in any order, with padding, comments and blank lines" {

@@ -7,7 +7,7 @@ fn views_of(asked: [Id], shown: u16) -> Map<Id, View> {
     id => (
       id,
       match id {
-        1000 => View.mapped(shown, Range { inside: 1000, outside: shown, count: 1 })
+        1000 => View.mapped(shown, Range { recorded: 1000, shown: shown, count: 1 })
         4_294_967_295 => View.unset
         else => View.overflow
       },

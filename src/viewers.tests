@@ -3,7 +3,7 @@ import system { FakeDisk }
 import tasks
 import ./ids { Range }
 
-const people = Range { inside: 1000, outside: 5000, count: 10 }
+const people = Range { recorded: 1000, shown: 5000, count: 10 }
 
 const samples = embed "../testdata/"
 
@@ -18,8 +18,8 @@ with Fs, Disk, FileInfo, FileControl = disk_with_samples()
 
 fn load_samples() -> Viewers { Viewers.load("testdata/maps") }
 
-const db_map = Namespace { name: "db", users: [Range { inside: 1000, outside: 0, count: 1 }] }
-const system_users = Range { inside: 0, outside: 100_000, count: 1000 }
+const db_map = Namespace { name: "db", users: [Range { recorded: 1000, shown: 0, count: 1 }] }
+const system_users = Range { recorded: 0, shown: 100_000, count: 1000 }
 
 // Has the library say this for web.map, however often it's asked.
 fn always_read_web_as(ranges: [Range]) {
@@ -44,7 +44,7 @@ test "overlapping ranges are refused even if the library lets them through" {
 }
 
 test "a library that drops, adds, repeats or changes a range is caught" {
-  swapped = Range { inside: 5000, outside: 1000, count: 10 }
+  swapped = Range { recorded: 5000, shown: 1000, count: 10 }
   choices: List<List<Range>> = [
     [],
     [system_users],
@@ -74,8 +74,8 @@ test "two user maps are refused even if the library lets them through" {
 }
 
 // The two maps in testdata/container.
-const web_users = Range { inside: 100_000, outside: 0, count: 65_536 }
-const web_groups = Range { inside: 200_000, outside: 0, count: 65_536 }
+const web_users = Range { recorded: 100_000, shown: 0, count: 65_536 }
+const web_groups = Range { recorded: 200_000, shown: 0, count: 65_536 }
 
 fn load_container() -> Viewers { Viewers.load("testdata/container") }
 
@@ -92,7 +92,7 @@ test "a user map and a group map make one viewer" {
 }
 
 test "a library that misreads a group map is caught" {
-  unswapped = Range { inside: 0, outside: 200_000, count: 65_536 }
+  unswapped = Range { recorded: 0, shown: 200_000, count: 65_536 }
   always_read_groups_as([each(web_users, unswapped)])
   expect load_container() fails LibraryFault { message: "it misread the group map for web" }
 }
@@ -129,7 +129,7 @@ test "a map that's replaced between the two readings is read again" {
 
 test "a wrong answer is refused, even one that fits the range that it names" {
   viewers = load_samples()
-  made_up = Range { inside: 1000, outside: 0, count: 10 }
+  made_up = Range { recorded: 1000, shown: 0, count: 10 }
   Library.translate.answer_next(:ok([each(View.overflow, :unset, :mapped(1, made_up))]))
   expect viewers.translate(viewers.all[1], [1001], []) fails LibraryFault {
     message: "it gave a wrong answer for ID 1001 in web",
@@ -190,16 +190,16 @@ test "the library is waited for, however long it takes" with Library = SlowLibra
 
 // `translate` fails on any wrong answer, so this tries the real library against the proved check.
 test "the library's answers are right on any map" (cuts: List<Id>, others: List<Id>) {
-  // Every other gap between cuts is a range, and the outside IDs run the opposite way.
+  // Every other gap between cuts is a range, and the shown IDs run the opposite way.
   edges = Set.of(cuts).keys().sorted()
   var ranges = List<Range>(), user_ids = copy others
   for at in 1..edges.size by 2 {
     (start, end) = (edges[at - 1], edges[at])
-    ranges.push(Range { inside: start, outside: ids.unset_id - end, count: end - start })
+    ranges.push(Range { recorded: start, shown: ids.unset_id - end, count: end - start })
     user_ids.extend([start -% 1, start, end - 1, end])
   }
 
-  lines = ranges.map(range => "{range.inside} {range.outside} {range.count}")
+  lines = ranges.map(range => "{range.recorded} {range.shown} {range.count}")
   Fs.files["generated/any.map"] = lines.join("\n").into_bytes()
   Library.read_maps.answer_next([Namespace { name: "any", users: ranges }])
   viewers = Viewers.load("generated")

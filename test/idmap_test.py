@@ -31,7 +31,7 @@ class Translating(unittest.TestCase):
     def test_every_small_map_agrees_with_a_table_of_its_ids(self):
         small_ranges = [Range(*numbers) for numbers in itertools.product(range(5), range(5), [1, 2])]
         for ranges in itertools.product(small_ranges, repeat=3):
-            pairs = [(each.inside + n, each.outside + n) for each in ranges for n in range(each.count)]
+            pairs = [(each.recorded + n, each.shown + n) for each in ranges for n in range(each.count)]
             table = dict(pairs)
             if len(set(table.values())) < len(pairs):
                 self.assertRaises(MapError, IdMap, ranges)

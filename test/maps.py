@@ -32,19 +32,19 @@ pathlib.Path("records").write_text("".join(f"uid={id} gid={id}\n" for id in IDS)
 
 def generate_map():
     """Returns some ranges that don't overlap, and what each ID that they cover is shown as."""
-    ranges, shown = [], {}
+    ranges, seen_as = [], {}
     for _ in range(rng.randrange(12)):
-        inside, outside, count = rng.choice(IDS), rng.choice(IDS), rng.randint(1, 6)
-        pairs = {inside + n: outside + n for n in range(count)}
-        if not any(a in shown or b in shown.values() or UNSET in (a, b) for a, b in pairs.items()):
-            ranges.append((inside, outside, count))
-            shown.update(pairs)
-    return ranges, shown
+        recorded, shown, count = rng.choice(IDS), rng.choice(IDS), rng.randint(1, 6)
+        pairs = {recorded + n: shown + n for n in range(count)}
+        if not any(a in seen_as or b in seen_as.values() or UNSET in (a, b) for a, b in pairs.items()):
+            ranges.append((recorded, shown, count))
+            seen_as.update(pairs)
+    return ranges, seen_as
 
 
 def spell(range, suffix):
-    inside, outside, count = range
-    numbers = [inside, outside, count] if suffix == ".map" else [outside, inside, count]
+    recorded, shown, count = range
+    numbers = [recorded, shown, count] if suffix == ".map" else [shown, recorded, count]
     words = [b"0" * rng.choice([0, 0, 1, 25]) + b"%d" % number for number in numbers]
     line = rng.choice(BLANKS).join(words)
     return rng.choice([b"", *BLANKS]) + line + rng.choice([b"", *BLANKS]) + rng.choice(COMMENTS)
@@ -65,9 +65,9 @@ def run(folder, exit_code, saying="", timeout=120):
 
 
 def install_map(folder, name, suffix):
-    ranges, shown = generate_map()
+    ranges, seen_as = generate_map()
     write_map(pathlib.Path(folder, name + suffix), [spell(each, suffix) for each in ranges])
-    return shown
+    return seen_as
 
 
 def write_good_maps(folder, suffix):
@@ -77,10 +77,10 @@ def write_good_maps(folder, suffix):
         write_map(pathlib.Path(folder, "b.uid_map"), [b"0 0 1"])
 
 
-def expected_field(name, id, shown):
-    if id == UNSET or shown is None:
+def expected_field(name, id, seen_as):
+    if id == UNSET or seen_as is None:
         return f"{name}={id}"
-    return f"{name}={shown[id]}" if id in shown else f"{name}=65534 orig_{name}={id}"
+    return f"{name}={seen_as[id]}" if id in seen_as else f"{name}=65534 orig_{name}={id}"
 
 
 class Maps(unittest.TestCase):
@@ -131,12 +131,12 @@ class Maps(unittest.TestCase):
 
     def test_one_shared_id_refuses_the_run(self):
         for number, suffix in enumerate(SUFFIXES * 10):
-            ranges, shown = generate_map()
-            while not shown:
-                ranges, shown = generate_map()
-            inside, outside = rng.choice(list(shown.items()))
-            self.assert_refused(f"inside{number}", suffix, ranges, spell([inside, 1000, 1], suffix))
-            self.assert_refused(f"outside{number}", suffix, ranges, spell([1000, outside, 1], suffix))
+            ranges, seen_as = generate_map()
+            while not seen_as:
+                ranges, seen_as = generate_map()
+            recorded, shown = rng.choice(list(seen_as.items()))
+            self.assert_refused(f"recorded{number}", suffix, ranges, spell([recorded, 1000, 1], suffix))
+            self.assert_refused(f"shown{number}", suffix, ranges, spell([1000, shown, 1], suffix))
 
     def test_a_name_that_isnt_utf8_refuses_the_run(self):
         for suffix in SUFFIXES:

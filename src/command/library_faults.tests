@@ -6,7 +6,7 @@ import ../library { Library, Namespace }
 import ../main { failure, start_streaming, with_tool }
 
 // The one range of testdata/maps/db.map.
-const admin = Range { inside: 1000, outside: 0, count: 1 }
+const admin = Range { recorded: 1000, shown: 0, count: 1 }
 
 // Has both viewers get a first record, and then calls `break_library` and sends a second.
 fn run_with_fault_in_mid_stream(break_library: fn()) -> CommandResult {

@@ -31,15 +31,15 @@ fn ViewerPlan.sight(self, listed: [SmallId]) -> Sight {
 
 // Keeps each range that doesn't clash with an earlier one, and lists what every ID is shown as.
 fn model_of_map(proposals: Proposals) -> (List<Range>, Map<Int, Int>) {
-  var ranges = List<Range>(), shown = Map<Int, Int>()
-  for (inside, outside, count) in proposals {
-    pairs = List.filled_by(count, offset => (inside + offset, outside + offset))
-    if pairs.any(((from, to)) => shown.has(from) or shown.values().has(to)) { continue }
-    for (from, to) in pairs { shown[from] = to }
-    ranges.push(Range { inside, outside, count })
+  var ranges = List<Range>(), seen_as = Map<Int, Int>()
+  for (recorded, shown, count) in proposals {
+    pairs = List.filled_by(count, offset => (recorded + offset, shown + offset))
+    if pairs.any(((from, to)) => seen_as.has(from) or seen_as.values().has(to)) { continue }
+    for (from, to) in pairs { seen_as[from] = to }
+    ranges.push(Range { recorded, shown, count })
   }
 
-  (ranges, shown)
+  (ranges, seen_as)
 }
 
 type Owner = user | group | neither
@@ -184,12 +184,12 @@ fn install_maps(plans: Plans) {
 fn install_map(name: Str, extension: Str, proposals: Proposals) -> List<Range> {
   (ranges, _) = model_of_map(proposals)
   lines = ranges.map(range => match extension {
-    "map" => "{range.inside} {range.outside} {range.count}\n"
-    else => "{range.outside} {range.inside} {range.count}\n"
+    "map" => "{range.recorded} {range.shown} {range.count}\n"
+    else => "{range.shown} {range.recorded} {range.count}\n"
   })
 
   scenarios.write_file("maps/{name}.{extension}", lines.join(""))
-  ranges.sorted_by(range => range.inside)
+  ranges.sorted_by(range => range.recorded)
 }
 
 type PieceSize = Int where 1 <= it <= 300
