@@ -202,7 +202,8 @@ pub spec fn is_free(ranges: [Range], id: Id) -> Bool {
   }
 }
 
-// One viewer's maps.
+// One viewer's maps. `users` has the ranges in its file, and one more for each user that it keeps.
+// `groups` has just the ranges in its file, and is none if it has no group map.
 pub data Maps { users: IdMap, groups: IdMap? }
 
 // How one viewer sees some IDs. `groups` is none if it has no group map.
@@ -214,14 +215,14 @@ pub proof fn has_one_view(map: IdMap, id: Id, first: View, second: View) {
   claim first == second
 }
 
-// One user is never mistaken for another, whether it's kept or is in a file's range.
-pub proof fn users_stay_distinct(map: IdMap, a: Id, b: Id, shown: Id, of_a: Range, of_b: Range) {
+// One user or group is never mistaken for another, whether it's kept or is in a file's range.
+pub proof fn ids_stay_distinct(map: IdMap, a: Id, b: Id, shown: Id, of_a: Range, of_b: Range) {
   require is_right(map.ranges, a, :mapped(shown, of_a))
   require is_right(map.ranges, b, :mapped(shown, of_b))
   claim a == b
 }
 
-// A real user never looks unset, and the unset ID never looks like a user.
+// A real user or group never looks unset, and the unset ID never looks like one.
 pub proof fn unset_stays_distinct(map: IdMap, id: Id, view: View) {
   require is_right(map.ranges, id, view)
   claim (id == unset_id) == (view is :unset)

@@ -60,10 +60,7 @@ fn spare_descriptors(options: Options, input: io.Reader) -> Size {
   if options.file is none and input.size() is not none { 6 } else { 5 }
 }
 
-// What was wrong with the input, and whether group fields were counted.
-data Outcome { flaws: Flaws, includes_groups: Bool }
-
-fn run(options: Options) -> Outcome {
+fn run(options: Options) -> Flaws {
   // The input that was named is rewritten for the viewers in --maps, each to its own file in --out.
   claim before rewriting.rewrite_all(input, _, _) {
     any io.reader_or_stdin(path) returned opened {
@@ -88,7 +85,7 @@ fn run(options: Options) -> Outcome {
     outputs.are_new_streams(options.out.path(), given.all.map(viewer => viewer.name), streams)
   }
 
-  claim if succeeds and not result.flaws.is_cut_off { rewriting.has_added_whole_records() }
+  claim if succeeds and not result.is_cut_off { rewriting.has_added_whole_records() }
   claim io.reader_or_stdin.calls.size <= 1
   claim if succeeds {
     rewriting.rewrite_all returned _ and outputs.Stream.sync never failed
@@ -113,7 +110,7 @@ fn run(options: Options) -> Outcome {
     stream.sync() catch cause { fail WriteError { cause } }
   }
 
-  Outcome { flaws, includes_groups: all_viewers.has_group_map() }
+  flaws
 }
 
 fn main() -> u8 {
@@ -129,7 +126,7 @@ fn main() -> u8 {
   }
 
   options = cli.read<Options>("audit-rewrite") catch e { return cli.report(e) }
-  outcome = run(options) catch e {
+  flaws = run(options) catch e {
     return match e {
       BadList(bad) => report(:bad_input, "--keep-users \"{bad.list}\": {kept_users.advice}")
       BadMap(bad) => report(:bad_input, "{options.maps}: {bad.message}")
@@ -140,14 +137,14 @@ fn main() -> u8 {
   }
 
   var exit_code: u8 = 0
-  if outcome.flaws.garbled_count > 0 {
-    whose = if outcome.includes_groups { "user or group" } else { "user" }
-    fields = outcome.flaws.garbled_count.with_noun("{whose} field", "{whose} fields")
+  if flaws.garbled_count > 0 {
+    whose = if flaws.with_groups { "user or group" } else { "user" }
+    fields = flaws.garbled_count.with_noun("{whose} field", "{whose} fields")
     exit_code =
       report(:flawed_input, "{fields} held something other than an ID, and became the overflow ID")
   }
 
-  if outcome.flaws.is_cut_off {
+  if flaws.is_cut_off {
     exit_code = report(
       :flawed_input,
       "the input doesn't end with a newline, so its last record may be cut off",

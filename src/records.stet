@@ -11,10 +11,10 @@ type Content = id(Id) | nobody | garbled
 // value.
 data Field { before: [u8], kind: IdKind, name: [u8], value: [u8], content: Content }
 
-// Some whole records, cut up at their user fields, and at their group fields if `has_groups`.
+// Some whole records, cut up at their user fields, and at their group fields if `with_groups`.
 pub type Batch {
   pub readonly text: [u8],
-  pub readonly has_groups: Bool,
+  pub readonly with_groups: Bool,
   fields: List<Field>,
   rest: [u8],
 }
@@ -23,7 +23,7 @@ pub type Batch {
   claim every field in @fields { is_content_of(field.value, field.content) }
   // They're cut at just the right places, for any viewer whose fields were looked for.
   claim every maps: Maps {
-    if @has_groups or maps.groups is none {
+    if @with_groups or maps.groups is none {
       joined(@fields, maps) + @rest == expected.stream(@text, maps)
     }
   }
@@ -44,7 +44,7 @@ spec fn is_content_of(value: [u8], content: Content) -> Bool {
 }
 
 pub fn Batch.parse(text: [u8], with_groups: Bool) -> Batch {
-  claim result.text == text and result.has_groups == with_groups
+  claim result.text == text and result.with_groups == with_groups
 
   var found = List<Field>(), done: Size = 0, start: Size = 0
   while start < text.size {
@@ -104,7 +104,7 @@ pub fn Batch.parse(text: [u8], with_groups: Bool) -> Batch {
     start += record.size + 1
   }
 
-  Batch { text, has_groups: with_groups, fields: found, rest: text[done..] }
+  Batch { text, with_groups, fields: found, rest: text[done..] }
 }
 
 fn content_of(value: [u8]) -> Content {
@@ -166,9 +166,9 @@ pub fn Batch.rewrite(self, views: Views) -> List<u8> {
   var output = List<u8>()
   for field in @fields {
     output.extend(field.before)
-    match view_of_field(field, views) {
-      :unset => output.extend(field.value)
-      :mapped(shown, _) => output.extend("{shown}")
+    match change_to(field, views) {
+      :leave_alone => output.extend(field.value)
+      :show(shown) => output.extend("{shown}")
       :overflow => {
         output.extend(overflow_prefix)
         output.extend(field.name)
@@ -185,7 +185,7 @@ pub fn Batch.rewrite(self, views: Views) -> List<u8> {
 // Whether `views` has the right answer for each ID in the batch, from the map of that ID's kind.
 pub spec fn Batch.is_answered(self, maps: Maps, views: Views) -> Bool {
   @is_answered_by(:user, maps.users, views.users) and match (maps.groups, views.groups) {
-    (some(map), some(groups)) => @has_groups and @is_answered_by(:group, map, groups)
+    (some(map), some(groups)) => @with_groups and @is_answered_by(:group, map, groups)
     (none, none) => true
     else => false
   }
@@ -201,19 +201,26 @@ spec fn Batch.is_answered_by(self, kind: IdKind, map: IdMap, views: Map<Id, View
 
 const overflow_prefix = "{ids.overflow_id} orig_"
 
-// Without a group map, a group is left as it is, just as the unset ID is.
-fn view_of_field(field: Field, views: Views) -> View {
-  match field.kind {
-    :user => view_of(field.content, views.users)
-    :group => if views.groups is some(groups) { view_of(field.content, groups) } else { :unset }
+// What's done to a field's value for one viewer.
+type Change = leave_alone | show(Id) | overflow
+
+fn change_to(field: Field, views: Views) -> Change {
+  match (field.kind, views.groups) {
+    (:user, _) => change_by_map(field.content, views.users)
+    (:group, some(groups)) => change_by_map(field.content, groups)
+    (:group, none) => :leave_alone
   }
 }
 
-fn view_of(content: Content, views: Map<Id, View>) -> View {
+fn change_by_map(content: Content, views: Map<Id, View>) -> Change {
   match content {
-    :id(id) => views.get(id) else panic("every ID in the batch was translated")
-    :nobody => :unset
+    :nobody => :leave_alone
     :garbled => :overflow
+    :id(id) => match views.get(id) else panic("every ID in the batch was translated") {
+      :unset => :leave_alone
+      :mapped(shown, _) => :show(shown)
+      :overflow => :overflow
+    }
   }
 }
 

@@ -11,8 +11,9 @@ import ./viewers { Viewer, Viewers }
 pub data WriteError { cause: io.Error }
 
 // What was wrong with an input that has been written in full. `garbled_count` is how many fields
-// held something other than an ID, and `is_cut_off` is whether the last line had no newline.
-pub data Flaws { garbled_count: Int, is_cut_off: Bool }
+// held something other than an ID, which includes group fields if `with_groups`. `is_cut_off` is
+// whether the last line had no newline.
+pub data Flaws { garbled_count: Int, with_groups: Bool, is_cut_off: Bool }
 
 // Each viewer has the stream in the same position.
 pub fn rewrite_all(take input: io.Reader, viewers: Viewers, edit streams: [Stream]) -> Flaws {
@@ -40,7 +41,7 @@ pub fn rewrite_all(take input: io.Reader, viewers: Viewers, edit streams: [Strea
   claim if succeeds and not result.is_cut_off { has_added_whole_records() }
 
   // Unless someone has a group map, a group field is just text, and so can't be garbled.
-  with_groups = viewers.has_group_map()
+  with_groups = viewers.all.any(viewer => viewer.maps.groups is not none)
   var garbled_count = 0
   loop {
     invariant input.name == old input.name and input.end == system.no_limit
@@ -71,7 +72,10 @@ pub fn rewrite_all(take input: io.Reader, viewers: Viewers, edit streams: [Strea
 
     if size > 0 { write_batch(batch, viewers, edit streams) }
     garbled_count += batch.garbled_count()
-    if not batch.text.ends_with("\n") { return Flaws { garbled_count, is_cut_off: size > 0 } }
+    if not batch.text.ends_with("\n") {
+      return Flaws { garbled_count, with_groups, is_cut_off: size > 0 }
+    }
+
     input.skip(size)
   }
 }
@@ -123,7 +127,7 @@ fn wait_for_records(edit input: io.Reader) -> Size {
 
 fn write_batch(batch: Batch, viewers: Viewers, edit streams: [Stream]) {
   proved require streams.size == viewers.all.size
-  proved require batch.has_groups or every viewer in viewers.all { viewer.maps.groups is none }
+  proved require batch.with_groups or every viewer in viewers.all { viewer.maps.groups is none }
   claim every at, viewer in viewers.all {
     streams[at].written == (old streams)[at].written + expected.stream(batch.text, viewer.maps)
       or (fails and streams[at].written == (old streams)[at].written)

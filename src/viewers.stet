@@ -133,8 +133,6 @@ fn Viewer.namespace(self) -> Namespace {
   Namespace { name: @name, users: @maps.users.ranges, groups: @maps.groups?.ranges }
 }
 
-pub fn Viewers.has_group_map(self) -> Bool { @all.any(viewer => viewer.maps.groups is not none) }
-
 // Returns how `viewer`, which has to be one of `all`, sees each ID.
 pub fn Viewers.translate(self, viewer: Viewer, user_ids: [Id], group_ids: [Id]) -> Views {
   claim if succeeds {
