@@ -1,6 +1,8 @@
 // What a viewer should read, as SPEC.md and NOTES.md define it. Only claims use this.
-import ./ids { IdKind, IdMap, KeptId, Maps, Range }
+import ./ids { IdKind, IdMap, Range }
+import ./kept_users { KeptId }
 import ./syntax { IdPlace }
+import ./viewer_maps { Maps }
 
 // Each line is a record, and is rewritten by itself.
 pub spec fn stream(text: [u8], maps: Maps) -> [u8] {
@@ -85,12 +87,12 @@ proof fn leaves_groups_from(text: [u8], from: Int, at: Int, record_type: [u8], m
 // A listed ID that the viewer's own map has on neither side is shown as itself. Every other value
 // is shown just as it is by that map alone.
 pub proof fn keeps_only_listed(own: IdMap, listed: [KeptId], map: IdMap, name: [u8], held: [u8]) {
-  require ids.keeps(own.ranges, listed, map.ranges)
+  require kept_users.keeps(own.ranges, listed, map.ranges)
   claim value(name, held, map.ranges)
     == if ids.number_in(held) is some(id)
         and id != 4_294_967_295
         and listed.has(id)
-        and ids.is_free(own.ranges, id) {
+        and kept_users.is_free(own.ranges, id) {
           signed_decimal(id)
         } else {
           value(name, held, own.ranges)

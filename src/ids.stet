@@ -9,9 +9,6 @@ pub const unset_id: Id = 4_294_967_295
 // What a viewer sees in place of an ID that its map doesn't cover.
 pub const overflow_id: Id = 65_534
 
-// A user who's known by one number everywhere, as --keep-users says.
-pub type KeptId = Id where it != unset_id
-
 // The number that some text spells, if it has only decimal digits and fits in 32 bits.
 pub spec fn number_in(text: [u8]) -> u32? {
   if text.size == 0 or not every byte in text { '0' <= byte <= '9' } { return none }
@@ -31,7 +28,7 @@ pub fn parse_number(text: [u8]) -> u32? {
 pub data Range { recorded: Id, shown: Id, count: u32 }
   where count >= 1, Int(recorded) + count <= unset_id, Int(shown) + count <= unset_id
 
-fn Range.covers(self, id: Id) -> Bool { @recorded <= id and id - @recorded < @count }
+pub fn Range.covers(self, id: Id) -> Bool { @recorded <= id and id - @recorded < @count }
 
 pub fn Range.maps(self, id: Id, shown: Id) -> Bool {
   @covers(id) and shown == @shown + (id - @recorded)
@@ -96,29 +93,19 @@ pub fn IdMap.of(ranges: [Range]) -> IdMap? {
   claim if result is some(map) { map.ranges == ranges }
 
   by_shown = ranges.sorted_by(range => range.shown)
-  if not (ascends_recorded(ranges) and ascends_shown(by_shown)) { return none }
+  if not ascends(ranges, range => range.recorded) { return none }
+  if not ascends(by_shown, range => range.shown) { return none }
   IdMap { ranges }
 }
 
-fn ascends_recorded(ranges: [Range]) -> Bool {
+// Whether each range ends before the next one starts, on the side that `start` reads.
+fn ascends(ranges: [Range], start: fn(Range) -> Id) -> Bool {
   claim result == every j in 0..ranges.size {
-    every i in 0..j { ranges[i].recorded + ranges[i].count <= ranges[j].recorded }
+    every i in 0..j { start(ranges[i]) + ranges[i].count <= start(ranges[j]) }
   }
 
   for at in 1..ranges.size {
-    if ranges[at - 1].recorded + ranges[at - 1].count > ranges[at].recorded { return false }
-  }
-
-  true
-}
-
-fn ascends_shown(ranges: [Range]) -> Bool {
-  claim result == every j in 0..ranges.size {
-    every i in 0..j { ranges[i].shown + ranges[i].count <= ranges[j].shown }
-  }
-
-  for at in 1..ranges.size {
-    if ranges[at - 1].shown + ranges[at - 1].count > ranges[at].shown { return false }
+    if Int(start(ranges[at - 1])) + ranges[at - 1].count > start(ranges[at]) { return false }
   }
 
   true
@@ -136,7 +123,7 @@ pub fn IdMap.confirms(self, id: Id, view: View) -> Bool {
   }
 }
 
-fn IdMap.range_covering(self, id: Id) -> Range? {
+pub fn IdMap.range_covering(self, id: Id) -> Range? {
   claim if result is some(range) { @ranges.has(range) and range.covers(id) }
   claim every range in @ranges {
     if range.covers(id) { result == range }
@@ -146,68 +133,6 @@ fn IdMap.range_covering(self, id: Id) -> Range? {
   nearest = try @ranges.get(after - 1)
   if nearest.covers(id) { nearest } else { none }
 }
-
-// Adds a range that shows an ID as itself, for each listed ID that the map has on neither side. So
-// a covered ID stays mapped, and a listed one is never mistaken for the user who's shown as it.
-pub fn IdMap.keeping(self, listed: [KeptId]) -> IdMap {
-  claim keeps(@ranges, listed, result.ranges)
-  claim never panics
-
-  added = @free_among(listed).map(id => Range { recorded: id, shown: id, count: 1 })
-  IdMap.of((@ranges + added).sorted_by(range => range.recorded))
-    else panic("the added ranges overlap nothing")
-}
-
-fn IdMap.free_among(self, listed: [KeptId]) -> List<KeptId> {
-  claim every id: KeptId { result.has(id) == (listed.has(id) and is_free(@ranges, id)) }
-  claim result.all_distinct(id => id)
-
-  by_shown = @ranges.sorted_by(range => range.shown)
-  var free = Set<KeptId>()
-  for at, id in listed {
-    invariant every each: KeptId {
-      free.has(each) == (listed[..at].has(each) and is_free(@ranges, each))
-    }
-
-    if @range_covering(id) is none and not has_shown(by_shown, id) { free.add(id) }
-  }
-
-  free.keys()
-}
-
-fn has_shown(by_shown: [Range], id: Id) -> Bool {
-  proved require every j in 0..by_shown.size {
-    every i in 0..j { by_shown[i].shown + by_shown[i].count <= by_shown[j].shown }
-  }
-
-  claim result == any range in by_shown { range.shown <= id < range.shown + range.count }
-
-  after = by_shown.partition_point(range => range.shown <= id)
-  by_shown.get(after - 1) is some(nearest) and id - nearest.shown < nearest.count
-}
-
-// Whether `ranges` has those in `own`, one for each listed ID that's free, and no others.
-pub spec fn keeps(own: [Range], listed: [KeptId], ranges: [Range]) -> Bool {
-  added =
-    listed.filter(id => is_free(own, id)).map(id => Range { recorded: id, shown: id, count: 1 })
-  (every range in own + added { ranges.has(range) })
-    and every range in ranges { own.has(range) or added.has(range) }
-}
-
-// Whether no range covers `id`, or shows any ID as it.
-pub spec fn is_free(ranges: [Range], id: Id) -> Bool {
-  every range in ranges {
-    not (range.recorded <= id < range.recorded + range.count)
-      and not (range.shown <= id < range.shown + range.count)
-  }
-}
-
-// One viewer's maps. `users` has the ranges in its file, and one more for each user that it keeps.
-// `groups` has just the ranges in its file, and is none if it has no group map.
-pub data Maps { users: IdMap, groups: IdMap? }
-
-// How one viewer sees some IDs. `groups` is none if it has no group map.
-pub data Views { users: Map<Id, View>, groups: Map<Id, View>? }
 
 // An ID has just one right view, so a library that's been restarted can't pass off another.
 pub proof fn has_one_view(map: IdMap, id: Id, first: View, second: View) {

@@ -1,8 +1,9 @@
 // Rewrites audit records. They're parsed once, and then written out for each viewer.
 import ./expected
 import ./fields
-import ./ids { Id, IdKind, IdMap, Maps, View, Views }
+import ./ids { Id, IdKind, IdMap, View }
 import ./syntax
+import ./viewer_maps { Maps, Views }
 
 // What a field holds. A garbled value, such as a name, is one that no map could cover.
 type Content = id(Id) | nobody | garbled

@@ -4,9 +4,11 @@ import grants
 import io
 import reopen
 import tasks
-import ./ids { Id, IdKind, IdMap, KeptId, Maps, Range, View, Views }
+import ./ids { Id, IdKind, IdMap, Range, View }
+import ./kept_users { KeptId }
 import ./library { BadMap, Library, Namespace, Namespaces }
 import ./map_files { MapName }
+import ./viewer_maps { Maps, Views }
 
 pub type Viewer { pub readonly name: Text, pub readonly maps: Maps }
 pub type Viewers { pub readonly all: List<Viewer>, namespaces: Namespaces }
@@ -57,7 +59,8 @@ spec fn is_viewer_of(
   group_map = MapName { namespace: user_map.namespace, format: :gid_map }
   viewer.name == user_map.namespace
     and any own: IdMap {
-      was_read(folder, user_map, own) and ids.keeps(own.ranges, kept, viewer.maps.users.ranges)
+      was_read(folder, user_map, own)
+        and kept_users.keeps(own.ranges, kept, viewer.maps.users.ranges)
     }
     and match viewer.maps.groups {
       some(map) => names.has(group_map) and was_read(folder, group_map, map)
@@ -103,7 +106,7 @@ fn read_and_compare(folder: Path, kept: [KeptId]) -> List<Viewer> {
     invariant every i, viewer in all { is_viewer_of(folder, kept, names, user_maps[i], viewer) }
 
     own = read_again(folder, name, loaded[at].users)
-    var maps = Maps { users: own.keeping(kept), groups: none }
+    var maps = Maps { users: kept_users.add_to(own, kept), groups: none }
     if loaded[at].groups is some(ranges) {
       maps.groups = read_again(folder, name.group_map(), ranges)
     }
