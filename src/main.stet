@@ -7,9 +7,10 @@ import system
 import ./expected
 import ./kept_users { BadList }
 import ./library { BadMap, Library }
+import ./library_faults { LibraryFault }
 import ./outputs
 import ./rewriting { Flaws, WriteError }
-import ./viewers { LibraryFault, Viewers }
+import ./viewers { Viewers }
 
 // Rewrites the user and group IDs in audit records for each viewer namespace.
 data Options {

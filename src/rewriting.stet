@@ -4,9 +4,10 @@ part proofs/rewriting
 import io
 import system
 import ./expected
+import ./map_folder { Viewer }
 import ./outputs { Stream }
 import ./records { Batch }
-import ./viewers { Viewer, Viewers }
+import ./viewers { Viewers }
 
 pub data WriteError { cause: io.Error }
 
