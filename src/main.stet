@@ -54,13 +54,6 @@ fn refuse_folder(path: Path) {
   if io.stat(path)?.kind is some(:folder) { fail io.error(path, :is_folder) }
 }
 
-// How many descriptors the run may need once its streams are open. The runtime takes three for a
-// thread of its own, and two more to restart the library. A file on standard input takes one at its
-// first read. Stet documents none of that, so test/open_files.py checks it.
-fn spare_descriptors(options: Options, input: io.Reader) -> Size {
-  if options.file is none and input.size() is not none { 6 } else { 5 }
-}
-
 fn run(options: Options) -> Flaws {
   // The input that was named is rewritten for the viewers in --maps, each to its own file in --out.
   claim before rewriting.rewrite_all(input, _, _) {
@@ -99,7 +92,7 @@ fn run(options: Options) -> Flaws {
   var streams = outputs.create(
     options.out.path(),
     all_viewers.all.map(viewer => viewer.name),
-    spare: spare_descriptors(options, input),
+    has_file_on_stdin: options.file is none and input.size() is not none,
   ) catch cause {
     fail WriteError { cause }
   }

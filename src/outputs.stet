@@ -1,5 +1,6 @@
 // The rewritten streams, one file for each viewer.
 import io
+import ./restart_room { RestartRoom }
 
 // Only their owner can read them, as with auditd's own logs.
 const file_mode = 0o600
@@ -9,11 +10,9 @@ pub type Stream { pub readonly file: io.File, pub readonly written: ProofOnly<Li
   claim @size == @written.size
 
 // Creates NAME.log for each name, or else none of them. No file is ever replaced, since it may be
-// the input, or the only copy of an earlier run's records. It also fails unless `spare` more files
-// could then be opened.
-pub fn create(path: Path, names: [Text], spare: Size) -> List<Stream> {
-  require spare >= 1
-  claim if succeeds { result.size == names.size }
+// the input, or the only copy of an earlier run's records. It also fails unless the streams leave
+// room to restart the library.
+pub fn create(path: Path, names: [Text], has_file_on_stdin: Bool) -> List<Stream> {
   claim if succeeds { are_new_streams(path, names, result) }
 
   // It only removes files that it has just made, and only when it gives up.
@@ -26,9 +25,8 @@ pub fn create(path: Path, names: [Text], spare: Size) -> List<Stream> {
     io.Folder.sync,
   ]
 
-  // The folder and its copies hold the spare descriptors until every stream has its own.
-  folder = io.Folder.open_or_create(path)
-  _copies = List.filled_by(spare - 1, _ => io.Folder.open_or_create(path))
+  room = RestartRoom.hold(path, has_file_on_stdin)
+  folder = room.folder
   var streams = List<Stream>()
   for at, name in names {
     invariant streams.size == at
