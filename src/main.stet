@@ -5,11 +5,12 @@ import cli
 import io
 import system
 import ./expected
+import ./flaws { Flaws }
 import ./kept_users { BadList }
 import ./library { BadMap, Library }
 import ./library_faults { LibraryFault }
 import ./outputs
-import ./rewriting { Flaws, WriteError }
+import ./rewriting { WriteError }
 import ./viewers { Viewers }
 
 // Rewrites the user and group IDs in audit records for each viewer namespace.
@@ -131,19 +132,6 @@ fn main() -> u8 {
   }
 
   var exit_code: u8 = 0
-  if flaws.garbled_count > 0 {
-    whose = if flaws.with_groups { "user or group" } else { "user" }
-    fields = flaws.garbled_count.with_noun("{whose} field", "{whose} fields")
-    exit_code =
-      report(:flawed_input, "{fields} held something other than an ID, and became the overflow ID")
-  }
-
-  if flaws.is_cut_off {
-    exit_code = report(
-      :flawed_input,
-      "the input doesn't end with a newline, so its last record may be cut off",
-    )
-  }
-
+  for warning in flaws.warnings() { exit_code = report(:flawed_input, warning) }
   exit_code
 }

@@ -4,17 +4,13 @@ part proofs/rewriting
 import io
 import system
 import ./expected
+import ./flaws { Flaws }
 import ./map_folder { Viewer }
 import ./outputs { Stream }
 import ./records { Batch }
 import ./viewers { Viewers }
 
 pub data WriteError { cause: io.Error }
-
-// What was wrong with an input that has been written in full. `garbled_count` is how many fields
-// held something other than an ID, which includes group fields if `with_groups`. `is_cut_off` is
-// whether the last line had no newline.
-pub data Flaws { garbled_count: Int, with_groups: Bool, is_cut_off: Bool }
 
 // Each viewer has the stream in the same position.
 pub fn rewrite_all(take input: io.Reader, viewers: Viewers, edit streams: [Stream]) -> Flaws {
