@@ -75,11 +75,20 @@ pub spec fn is_user_field(name: [u8], record_type: [u8]) -> Bool {
     or (name == "id" and is_about_an_account)
 }
 
-// The numbers of those same types.
+// The numbers of those same types, as testdata/record_types.txt gives them.
 spec fn is_account_type(number: u32) -> Bool {
-  number is 1100..=1102 | 1105..=1109 | 1112..=1115 | 1122..=1125 | 1135..=1137
-    or number is 2300 | 2305 | 2306 | 2310 | 2312 | 2313
-    or number is 1119 | 1126 | 2301 | 2302 | 2311
+  match number {
+    1100..=1102 | 1105..=1109 | 1112 | 1113 => true  // USER_*
+    1114 | 1115 | 1119 => true  // ADD_USER, DEL_USER and CHGRP_ID
+    1122..=1124 => true  // USER_*
+    1125 | 1126 | 1135 | 1136 => true  // CHUSER_ID, GRP_AUTH, ACCT_LOCK and ACCT_UNLOCK
+    1137 | 2300 => true  // USER_*
+    2301 | 2302 => true  // ROLE_ASSIGN and ROLE_REMOVE
+    2305 | 2306 | 2310 => true  // USER_*
+    2311 => true  // ROLE_MODIFY
+    2312 | 2313 => true  // USER_*
+    else => false
+  }
 }
 
 pub spec fn is_group_field(name: [u8], record_type: [u8]) -> Bool {
@@ -190,11 +199,18 @@ pub proof fn finds_only_ids(record: [u8], with_groups: Bool) {
 spec fn is_whole_id_word(record: [u8], place: Place, kind: IdKind) -> Bool {
   0 <= place.name_start < place.value_start <= record.size
     and can_start_word(record, place.name_start)
-    and match kind {
-      :user => is_user_field(record[place.name_start..place.value_start - 1], "ADD_USER")
-      :group => is_group_field(record[place.name_start..place.value_start - 1], "ADD_GROUP")
-    }
+    and can_name(kind, record[place.name_start..place.value_start - 1])
     and record[place.value_start - 1] == '='
+}
+
+// Whether a field of this name holds this kind of ID in some type of record. Only `id` depends on
+// the type, so it's enough to try one type in which `id` is a user's, or one in which it's a
+// group's.
+spec fn can_name(kind: IdKind, name: [u8]) -> Bool {
+  match kind {
+    :user => is_user_field(name, record_type: "ADD_USER")
+    :group => is_group_field(name, record_type: "ADD_GROUP")
+  }
 }
 
 spec fn can_start_word(record: [u8], at: Int) -> Bool {
