@@ -101,14 +101,14 @@ There are four smaller limits.
 `stet prove` checks the proofs, which cover every input. `stet test --scripts` runs the tests. Those of the whole command are in src/command/, and those of the built program are in test/.
 
 ### The library is checked on every call
-Nothing is proved about the Python. The command reads the map files for itself as well, and checks the library's reading and each of its answers before it uses them. It's proved that this check passes the answer in the table of IDs above, and no other. So a wrong answer is never written, and a library that has been restarted can't change how a record reads.
+Nothing is proved about the Python. The command reads the map files for itself as well, and checks the library's reading and each of its answers before it uses them. It's proved that an answer passes exactly when it follows the table of IDs above, and that only one answer does for each ID. So a wrong answer is never written, and a library that has been restarted can't change how a record reads.
 
 ### What is proved
 **Every viewer gets every record.** If a run exits with 0 or 1, each stream has been given all of the records, once and in order, however the input arrives. No record is split in two or merged with another. With exit code 0, no stream has been given part of a line. If a run stops early with an error, each stream has been given its first records, whole and right, and after a failed write the command asks for the file to be cut back to those.
 
 **Only IDs change, and each by the right map.** The user fields follow the table of IDs by the viewer's own user map. The group fields follow it by the viewer's group map, if it has one, and no field is both a user's and a group's. A field is only rewritten if its whole name is one that NOTES.md lists. A word such as `uid=7`, or `gid=7` with a group map, is never missed unless it's inside a double-quoted value. `id` also needs a type before it, as NOTES.md describes.
 
-**One user isn't mistaken for another.** No two IDs that a map covers or keeps are shown as the same number, and none is shown as the unset ID. A map may show one as 65534, though. `--keep-users` changes only the user fields that hold a listed ID which is on neither side of the viewer's map, and each of those shows its own number.
+**Mapped users and groups stay distinct.** No two IDs that one map covers or keeps are shown as the same number, and none is shown as the unset ID. One of them may be shown as 65534, though, as the unmapped ones are. `--keep-users` changes only the user fields that hold a listed ID which is on neither side of the viewer's map, and each of those shows its own number.
 
 **The maps and lists are read as they're written.** There's a viewer for each user map in the folder, and it has just the ranges in its own files and the users that it keeps. The command's own reading accepts a map exactly when it has nothing but valid ranges, comments and blank lines, and no two ranges overlap on either side. A LIST is accepted exactly when it's as described above, and the listed users are just the numbers in the lists.
 

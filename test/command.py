@@ -114,7 +114,8 @@ class MapsFolders(InOwnFolder):
         self.assert_writes({"web.log": web}, "--maps maps audit.log", input=b"type=SYSCALL uid=1\n")
 
     def test_a_new_viewer_gets_no_stream_if_another_has_one_already(self):
-        write_files({"maps/app.uid_map": "0 100000 65536\n", "maps/web.map": "0 4000 1000\n", "out/web.log": "earlier\n"})
+        write_files({"maps/app.uid_map": "0 100000 65536\n", "maps/web.map": "0 4000 1000\n"})
+        write_files({"out/web.log": "earlier\n"})
         expect_exit(3, "--maps maps --out out in", "web.log")
         self.assertEqual(files_in("out"), {"web.log": b"earlier\n"})
 

@@ -43,7 +43,8 @@ class Crashes(unittest.TestCase):
 
             # Between records, after the maps have changed.
             wait_for_records(run, COUNT)
-            write_files(dict.fromkeys(["web.map", "web.gid_map", "app.uid_map", "app.gid_map"], "0 200000 10\n"), "maps")
+            changed = ["web.map", "web.gid_map", "app.uid_map", "app.gid_map"]
+            write_files(dict.fromkeys(changed, "0 200000 10\n"), "maps")
             run.kill_library()
             send(run)
 

@@ -1,8 +1,8 @@
 // A model of one fixed map, which the real library reads, with IDs of every size.
 //
 // small_ids_model.tests has far more kinds of map and record, but nearly all of its IDs are below
-// 12. Only this one would catch a slip with an ID that's large or next to the unset one, or that
-// ends its line.
+// 12. Of the two, only this one would catch a slip with an ID that's large or next to the unset
+// one, or that ends its line.
 import server/scenarios { CommandResult, read_file, run_command }
 import ../main { command, cut_off, failure, with_tool }
 
